@@ -1,0 +1,13 @@
+# Notes
+
+## Open questions
+- **Which step names a changed wetted field?** Both the flush and the refill are there because of it, but SPEC.md lets it appear in only one step. The refill names it, since that's where the new value goes in. The flush is of the whole path, and names no field.
+- **Is there a refill when only hardware changes, such as the hose set?** Yes. A flush leaves no paint in the path, so every flush is followed by a refill.
+- **Are the parameter changes one step or several?** There's one for each field, so that each can be timed.
+
+## Rules that must always hold
+1. The robot is flushed exactly when a wetted field differs: old paint never meets new, and no solvent is wasted.
+2. Every field that differs is in exactly one step, and an unchanged field is in none.
+3. The flush comes before the refill, and both come before any parameter change.
+4. A flushed robot is never left empty: a refill follows.
+5. Comparing a recipe with itself gives no steps.
