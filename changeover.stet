@@ -5,7 +5,52 @@ pub module
 
 must be proved
 
-import ./plan
+import ./plan { Field }
 
 pub type Step = plan.Step
 pub type Action = plan.Action
+
+// Marks a field that touches the paint path. A field with no mark is a parameter.
+pub type Mark = wetted
+
+// A record becomes a recipe by a line that marks its wetted fields:
+//
+//     Basecoat is Recipe {
+//       may read
+//       color as :wetted, hose_set as :wetted
+//     }
+pub trait Recipe reads {
+  note Mark
+
+  // Returns an entry for each field, in the order that they're declared.
+  internal compare_fields(self, other: Self) -> List<Field> uses nothing
+}
+
+every record of Equal is Recipe {
+  fn compare_fields(self, other: Self) -> List<Field> {
+    var fields = List<Field>()
+    for part<F> in Self {
+      fields.push(Field {
+        name: part.name,
+        is_wetted: part.note is some(:wetted),
+        differs: self[part] != other[part],
+      })
+    }
+
+    fields
+  }
+}
+
+// Returns the steps that take a robot from one recipe to the next. If a wetted field differs, they
+// begin with a full flush and a refill. Then each other field that differs is adjusted, in the
+// order that they're declared.
+pub fn steps<R: Recipe>(current: R, next: R) -> List<Step> {
+  spec fields = current.compare_fields(next)
+
+  claim plan.flushes_when_needed(fields, result)
+  claim plan.covers_each_change(fields, result)
+  claim plan.names_the_right_fields(fields, result)
+  claim plan.is_in_order(result)
+
+  plan.steps_for(current.compare_fields(next))
+}
