@@ -11,3 +11,6 @@
 3. The flush comes before the refill, and both come before any parameter change.
 4. A flushed robot is never left empty: a refill follows.
 5. Comparing a recipe with itself gives no steps.
+
+## Other rules
+- A field differs if any part of it does. Floats have no tolerance, 0.0 is the same as -0.0, and a NaN is the same as a NaN.

@@ -6,9 +6,14 @@ pub module
 must be proved
 
 import ./plan { Field }
+import ./values
 
 pub type Step = plan.Step
 pub type Action = plan.Action
+
+// What a recipe's field can hold, which is anything that has `==`. Only a generic recipe has to
+// name this, as in `Coat<T: Value> is Recipe`.
+pub trait Value = values.Value
 
 // Marks a field that touches the paint path. A field with no mark is a parameter.
 pub type Mark = wetted
@@ -26,14 +31,14 @@ pub trait Recipe reads {
   internal compare_fields(self, other: Self) -> List<Field> uses nothing
 }
 
-every record of Equal is Recipe {
+every record of Value is Recipe {
   fn compare_fields(self, other: Self) -> List<Field> {
     var fields = List<Field>()
     for part<F> in Self {
       fields.push(Field {
         name: part.name,
         is_wetted: part.note is some(:wetted),
-        differs: self[part] != other[part],
+        differs: not self[part].is_same(other[part]),
       })
     }
 

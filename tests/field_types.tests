@@ -1,0 +1,147 @@
+import changeover { Recipe, Value }
+import time
+
+// A recipe with one field, of any type.
+data Only<T> { value: T }
+
+Only<T: Value> is Recipe { value as :wetted }
+
+const nan = 0.0 / 0.0
+
+fn differs<R: Recipe>(current: R, next: R) -> Bool {
+  not changeover.steps(current, next).is_empty()
+}
+
+test "a NaN is the same as a NaN, and differs from any number" {
+  expect not differs(Only { value: nan }, Only { value: nan })
+  expect not differs(Only { value: F32(nan) }, Only { value: F32(nan) })
+  expect differs(Only { value: nan }, Only { value: 1.0 })
+  expect differs(Only { value: 1.0 }, Only { value: nan })
+  expect differs(Only { value: F32(nan) }, Only { value: F32(1.0) })
+}
+
+test "floats have no tolerance, but the two zeros are the same" {
+  expect differs(Only { value: 1.0 }, Only { value: 1.0 + F64.epsilon() })
+  expect not differs(Only { value: 0.0 }, Only { value: -0.0 })
+}
+
+type Ratio = distinct F64
+type Hardener = without | mixed(F64, Text)
+data Mix { ratio: F64, pot_life: Duration }
+
+data Nested {
+  list: List<F64>,
+  array: [F64; 2],
+  queue: Deque<F64>,
+  map: Map<Text, F64>,
+  optional: F64?,
+  tuple: (F64, Int),
+  variant: Hardener,
+  record: Mix,
+  wrapped: Ratio,
+  boxed: Box<F64>,
+  frozen: Frozen<F64>,
+}
+
+Nested is Recipe {}
+
+fn nested(number: F64) -> Nested {
+  Nested {
+    list: [number, 1.0],
+    array: [number, 1.0],
+    queue: Deque.of([number, 1.0]),
+    map: Map.of_pairs([("base", number), ("tint", 1.0)]),
+    optional: number,
+    tuple: (number, 1),
+    variant: :mixed(number, "fast"),
+    record: Mix { ratio: number, pot_life: 2h },
+    wrapped: Ratio(number),
+    boxed: Box.of(number),
+    frozen: Frozen.of(number),
+  }
+}
+
+test "a NaN inside a field doesn't make a recipe differ from itself" {
+  expect changeover.steps(nested(nan), nested(nan)).is_empty()
+  expect changeover.steps(nested(nan), nested(1.0)).size == 11
+}
+
+test "a NaN doesn't hide a change beside it" {
+  next = Nested {
+    ..nested(nan),
+    list: [nan, 2.0],
+    array: [nan, 2.0],
+    queue: Deque.of([nan, 2.0]),
+    map: Map.of_pairs([("base", nan), ("tint", 2.0)]),
+    tuple: (nan, 2),
+    variant: :mixed(nan, "slow"),
+    record: Mix { ratio: nan, pot_life: 3h },
+  }
+
+  expect changeover.steps(nested(nan), next).flat_map(step => step.fields)
+    == ["list", "array", "queue", "map", "tuple", "variant", "record"]
+}
+
+data Borrowed { color: Str, flows: [F64] }
+
+Borrowed is Recipe { color as :wetted }
+
+test "a recipe may borrow its values" {
+  flows = [nan, 1.0, 2.0]
+  current = Borrowed { color: "red", flows: flows[..2] }
+
+  expect not differs(current, current)
+  expect differs(current, Borrowed { color: "red", flows: flows[..] })
+  expect differs(current, Borrowed { color: "blue", flows: flows[..2] })
+}
+
+test "a map's order doesn't count, but its keys and its size do" {
+  base = Only { value: Map<Text, Int>.of_pairs([("a", 1), ("b", 2)]) }
+  reordered = Only { value: Map<Text, Int>.of_pairs([("b", 2), ("a", 1)]) }
+  renamed = Only { value: Map<Text, Int>.of_pairs([("a", 1), ("c", 2)]) }
+  shorter = Only { value: Map<Text, Int>.of_pairs([("a", 1)]) }
+
+  expect not differs(base, reordered)
+  expect differs(base, renamed) and differs(base, shorter) and differs(shorter, base)
+}
+
+type Percent = Int where 0 <= it <= 100
+type Liters = Decimal(2)
+type Route = bell | splitter(List<Route>) | valve(Bool, Bool)
+
+// None of these can hold a NaN, so `==` is the right answer for each.
+data Plain {
+  text: Text,
+  percent: Percent,
+  liters: Liters,
+  date: time.Date,
+  delay: Duration,
+  valves: Set<Bool>,
+  queue: Deque<Bool>,
+  list: List<Bool?>,
+  array: [Bool; 2],
+  map: Map<Bool, Bool>,
+  route: Route,
+}
+
+Plain is Recipe {}
+
+test "without a NaN, a field differs just when it isn't equal" (a: Plain, b: Plain) {
+  expected = [
+    ("text", a.text != b.text),
+    ("percent", a.percent != b.percent),
+    ("liters", a.liters != b.liters),
+    ("date", a.date != b.date),
+    ("delay", a.delay != b.delay),
+    ("valves", a.valves != b.valves),
+    ("queue", a.queue != b.queue),
+    ("list", a.list != b.list),
+    ("array", a.array != b.array),
+    ("map", a.map != b.map),
+    ("route", a.route != b.route),
+  ].filter(((_, is_changed)) => is_changed)
+
+  expect changeover.steps(a, b).flat_map(step => step.fields)
+    == expected.map(((name, _)) => copy name)
+  expect changeover.steps(a, a).is_empty()
+}

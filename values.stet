@@ -1,0 +1,100 @@
+// Decides whether a field has the same value in two recipes.
+//
+// That's `==`, except that a NaN is the same as a NaN. By `==`, a recipe that held one would differ
+// from itself. The NaN may be deep inside a field, beside something that really did change, so this
+// goes through the field's parts.
+
+import type_parts { Array, Slice }
+
+pub trait Value reads { is_same(self, other: Self) -> Bool uses nothing }
+
+F64 is Value {
+  fn is_same(self, other: F64) -> Bool { self == other or (@is_nan() and other.is_nan()) }
+}
+
+F32 is Value {
+  fn is_same(self, other: F32) -> Bool { self == other or (@is_nan() and other.is_nan()) }
+}
+
+List<T: Value> is Value {
+  fn is_same(self, other: Self) -> Bool { are_same(self, other) }
+}
+
+Array<T: Value, n> is Value {
+  fn is_same(self, other: Self) -> Bool { are_same(self, other) }
+}
+
+Slice<T: Value> is Value {
+  fn is_same(self, other: Self) -> Bool { are_same(self, other) }
+}
+
+Deque<T: Value> is Value {
+  fn is_same(self, other: Self) -> Bool {
+    if @size != other.size { return false }
+    for at, item in self {
+      if not item.is_same(other[at]) { return false }
+    }
+
+    true
+  }
+}
+
+Map<K: Key, V: Value> is Value {
+  fn is_same(self, other: Self) -> Bool {
+    @size == other.size and @all((key, value) => other.get(key) is some(its) and value.is_same(its))
+  }
+}
+
+fn are_same<T: Value>(items: [T], others: [T]) -> Bool {
+  if items.size != others.size { return false }
+  for at, item in items {
+    if not item.is_same(others[at]) { return false }
+  }
+
+  true
+}
+
+every record of Value is Value {
+  fn is_same(self, other: Self) -> Bool {
+    for part<F> in Self {
+      if not self[part].is_same(other[part]) { return false }
+    }
+
+    true
+  }
+}
+
+every variant of Value is Value {
+  fn is_same(self, other: Self) -> Bool {
+    match self {
+      for case(values) => {
+        case(others) = other else return false
+        for part<F> in case {
+          if not values[part].is_same(others[part]) { return false }
+        }
+
+        true
+      }
+    }
+  }
+}
+
+every wrapper of Value is Value {
+  fn is_same(self, other: Self) -> Bool {
+    for part<F> in Self {
+      if not self[part].is_same(other[part]) { return false }
+    }
+
+    true
+  }
+}
+
+// What's left has no parts to go through, such as an integer, a text or a type with private fields.
+every other Whole is Value {
+  fn is_same(self, other: Self) -> Bool { self == other }
+}
+
+// A block can't ask for a built-in trait, so this stands for Equal.
+pub trait Whole: Equal {}
+
+every other type is Whole {}
