@@ -14,3 +14,5 @@
 
 ## Other rules
 - A field differs if any part of it does. Floats have no tolerance, 0.0 is the same as -0.0, and a NaN is the same as a NaN.
+- A NaN among the private fields of a record inside a recipe counts as a change, even from the recipe to itself, unless that record lends them with `is Value { may read }`. Only `==` can look there, and calling it unchanged could miss a flush. This is the one exception to rules 1, 2 and 5.
+- Only a recipe's own marks count. A field that holds a record is wetted or not as a whole, and steps give just that field's name.

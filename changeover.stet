@@ -5,6 +5,7 @@ pub module
 
 must be proved
 
+import type_parts { Refused }
 import ./plan { Field }
 import ./values
 
@@ -32,7 +33,41 @@ pub trait Recipe reads {
 }
 
 every record of Value is Recipe {
+  // This is worked out for each recipe as the program is built, so a refusal stops the build.
+  const checked: () = refuse_hidden_changes()
+
+  // Refuses a type whose changeovers could silently leave out a flush or a field.
+  fn refuse_hidden_changes() fails Refused {
+    recipe = Self.facts.name
+    if Self.facts.is_tuple {
+      fail Refused { message: "A tuple can't be a recipe, since its fields have no names." }
+    }
+
+    if not Self.facts.has_line {
+      fail Refused {
+        message: "{recipe} doesn't say which of its fields are wetted. "
+          + "Write a line such as `{recipe} is Recipe \{ may read; color as :wetted }`.",
+      }
+    }
+
+    if Self.facts.skipped.first() is some(name) {
+      fail Refused { message: "{recipe} skips {name}, so a change to it would be in no step." }
+    }
+
+    for part<F> in Self {
+      if part.note is none and F.facts.leads_to<Recipe>() {
+        fail Refused {
+          message: "{recipe}.{part.name} holds another recipe, whose marks would be ignored. "
+            + "Mark {part.name} as wetted, or move its fields into {recipe}.",
+          at: part.place,
+        }
+      }
+    }
+  }
+
   fn compare_fields(self, other: Self) -> List<Field> {
+    _ = checked  // A type with no line is only checked if its code names the constant.
+
     var fields = List<Field>()
     for part<F> in Self {
       fields.push(Field {

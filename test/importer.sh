@@ -1,0 +1,84 @@
+#!/bin/sh
+# Adds the package to a new program, as its users do, to see which recipe types build there.
+set -e
+
+package=$PWD
+project=$(mktemp -d)
+trap 'rm -rf "$project"' EXIT
+cd "$project"
+head -n 1 "$package/package.stet" > package.stet
+mkdir src
+stet add "$package" shop/changeover > /dev/null
+
+# Builds a program that prints the steps from $1 to $2, with the declarations on standard input.
+build() {
+  {
+    echo 'import shop/changeover'
+    cat
+    echo "fn main() { for step in changeover.steps($1, $2) {"
+    echo '  Console.print("{step.action} {step.fields.join(" ")}".trim())'
+    echo '} }'
+  } > src/main.stet
+  stet build src/main.stet --dev -o program > build.log 2>&1
+}
+
+expect_steps() {
+  build "$2" "$3" || { cat build.log; exit 1; }
+  steps=$(./program | paste -s -d , -)
+  [ "$steps" = "$1" ] || { echo "expected the steps '$1', but got '$steps'"; exit 1; }
+}
+
+expect_refusal() {
+  if build "$2" "$2"; then echo "expected '$1', but the program was built"; exit 1; fi
+  grep -qF "$1" build.log || { echo "expected '$1', but got:"; cat build.log; exit 1; }
+}
+
+# A recipe's private fields are compared if its line lends them.
+expect_steps 'flush,refill color,adjust flow' 'Coat { flow: 1, color: 1 }' 'Coat { flow: 2, color: 2 }' <<'END'
+pub type Coat { flow: Int, color: Int }
+Coat is changeover.Recipe { may read; color as :wetted }
+END
+
+# So are those of a record in a field, and then a NaN among them is no change.
+expect_steps '' 'Coat { mix: Mix { ratio: 0.0 / 0.0 } }' 'Coat { mix: Mix { ratio: 0.0 / 0.0 } }' <<'END'
+pub type Mix { ratio: F64 }
+Mix is changeover.Value { may read }
+data Coat { mix: Mix }
+Coat is changeover.Recipe { may read; mix as :wetted }
+END
+
+# If they aren't lent, a NaN counts as a change, since it could hide one.
+expect_steps 'flush,refill mix' 'Coat { mix: Mix { ratio: 0.0 / 0.0 } }' 'Coat { mix: Mix { ratio: 0.0 / 0.0 } }' <<'END'
+pub type Mix { ratio: F64 }
+data Coat { mix: Mix }
+Coat is changeover.Recipe { may read; mix as :wetted }
+END
+
+expect_refusal "Coat doesn't say which of its fields are wetted" 'Coat { color: 1 }' <<'END'
+data Coat { color: Int }
+END
+
+expect_refusal "A tuple can't be a recipe" '(1, 2)' < /dev/null
+
+expect_refusal 'Coat skips color' 'Coat { flow: 1 }' <<'END'
+data Coat { flow: Int, color: Int = 0 }
+Coat is changeover.Recipe { may read; skip color }
+END
+
+for holder in 'Bell' 'Bell?' 'List<Bell>' 'Map<Int, Bell>' '(Int, Bell)'; do
+  expect_refusal 'Coat.bell holds another recipe' 'coat()' <<END
+data Bell { speed: Int, hose_set: Int }
+Bell is changeover.Recipe { may read; hose_set as :wetted }
+data Coat { bell: $holder }
+Coat is changeover.Recipe { may read }
+fn coat() -> Coat { panic("never built") }
+END
+done
+
+# Once the field is marked, all of the inner recipe is wetted.
+expect_steps 'flush,refill bell' 'Coat { bell: Bell { speed: 1 } }' 'Coat { bell: Bell { speed: 2 } }' <<'END'
+data Bell { speed: Int }
+Bell is changeover.Recipe { may read }
+data Coat { bell: Bell }
+Coat is changeover.Recipe { may read; bell as :wetted }
+END
