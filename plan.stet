@@ -11,6 +11,16 @@ pub type Action = flush | refill | adjust
 // differ, and each adjustment names one other field that does.
 pub data Step { action: Action, fields: List<Text> }
 
+Step is Shown {
+  fn text(self) -> Text {
+    match @action {
+      :flush => "full flush"
+      :refill => "refill: {@fields.join(", ")}"
+      :adjust => "adjust: {@fields.join(", ")}"
+    }
+  }
+}
+
 pub fn steps_for(fields: [Field]) -> List<Step> {
   claim flushes_when_needed(fields, result)
   claim covers_each_change(fields, result)

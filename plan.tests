@@ -20,3 +20,7 @@ test "wetted changes share one flush and one refill, which come first" {
     Step { action: :adjust, fields: ["fan_air"] },
   ]
 }
+
+expect "{Step { action: :flush, fields: [] }}" == "full flush"
+expect "{Step { action: :refill, fields: ["color", "hose_set"] }}" == "refill: color, hose_set"
+expect "{Step { action: :adjust, fields: ["fan_air"] }}" == "adjust: fan_air"
