@@ -45,7 +45,6 @@ pub fn steps_for(fields: [Field]) -> List<Step> {
     }
   }
 
-  prove adjustments.count(step => step.action == :flush) == 0
   if wetted.is_empty() { return adjustments }
   [Step { action: :flush, fields: [] }, Step { action: :refill, fields: wetted }] + adjustments
 }

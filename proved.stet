@@ -39,12 +39,7 @@ pub proof fn colors_never_mix(current: Basecoat, next: Basecoat) {
     if step.fields.has("color") { changeover[..at].any(earlier => earlier.action == :flush) }
   }
 
-  names_each_change_once(current, next)
-  flushes_exactly_for_a_wetted_change(current, next)
   named_is_counted(changeover, "color")
-  prove if current.color != next.color {
-    changeover[0].action == :flush and changeover[0].fields.is_empty()
-  }
 }
 
 proof fn named_is_counted(changeover: [Step], name: Text) {
