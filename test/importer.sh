@@ -82,3 +82,12 @@ Bell is changeover.Recipe { may read }
 data Coat { bell: Bell }
 Coat is changeover.Recipe { may read; bell as :wetted }
 END
+
+# There's no limit on fields, and the last of a thousand is still compared and still marked.
+expect_steps 'flush,refill last' 'Coat {}' 'Coat { last: 1 }' <<END
+data Coat {
+$(seq -f '  field_%g: Int = 0,' 999)
+  last: Int = 0,
+}
+Coat is changeover.Recipe { may read; last as :wetted }
+END
