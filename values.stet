@@ -4,9 +4,12 @@
 // from itself. The NaN may be deep inside a field, beside something that really did change, so this
 // goes through the field's parts.
 
-import type_parts { Array, Slice }
+import type_parts { Array, Refused, Slice }
 
-pub trait Value reads { is_same(self, other: Self) -> Bool uses nothing }
+pub trait Value reads {
+  // This is internal so that an importer's line can't replace it with a test that misses a change.
+  internal is_same(self, other: Self) -> Bool uses nothing
+}
 
 F64 is Value {
   fn is_same(self, other: F64) -> Bool { self == other or (@is_nan() and other.is_nan()) }
@@ -55,7 +58,20 @@ fn are_same<T: Value>(items: [T], others: [T]) -> Bool {
 }
 
 every record of Value is Value {
+  // This is worked out for each record as the program is built, so a refusal stops the build.
+  const checked: () = refuse_skipped_fields()
+
+  fn refuse_skipped_fields() fails Refused {
+    if Self.facts.skipped.first() is some(name) {
+      fail Refused {
+        message: "{Self.facts.name} skips {name}, so a change to it would be in no step.",
+      }
+    }
+  }
+
   fn is_same(self, other: Self) -> Bool {
+    _ = checked  // A generic record is only checked if its code names the constant.
+
     for part<F> in Self {
       if not self[part].is_same(other[part]) { return false }
     }

@@ -65,6 +65,49 @@ data Coat { flow: Int, color: Int = 0 }
 Coat is changeover.Recipe { may read; skip color }
 END
 
+# A record inside a field can't leave out a part either, however deep it is.
+for holder in 'Paint' 'List<(Int, Paint?)>'; do
+  expect_refusal 'Paint skips tint' 'coat()' <<END
+data Paint { base: Int, tint: Int = 0 }
+Paint is changeover.Value { may read; skip tint }
+data Coat { paint: $holder }
+Coat is changeover.Recipe { may read; paint as :wetted }
+fn coat() -> Coat { panic("never built") }
+END
+done
+
+expect_refusal 'Paint skips tint' 'Coat { paint: Paint { base: 1 } }' <<'END'
+data Paint<T> { base: T, tint: Int = 0 }
+Paint<T: changeover.Value> is changeover.Value { may read; skip tint }
+data Coat { paint: Paint<Int> }
+Coat is changeover.Recipe { may read; paint as :wetted }
+END
+
+# What a record skips for another library is still compared.
+expect_steps 'flush,refill paint' 'Coat { paint: Paint {} }' 'Coat { paint: Paint { tint: 1 } }' <<'END'
+import json { Json }
+data Paint { base: Int = 0, tint: Int = 0 }
+Paint is Json { skip tint }
+data Coat { paint: Paint }
+Coat is changeover.Recipe { may read; paint as :wetted }
+END
+
+# No type can bring its own comparison, which could miss a change or make one up.
+for paint in 'data Paint { tint: Int }' 'type Paint = red | blue' 'type Paint = distinct Int'; do
+  expect_refusal 'This member is `internal`' 'coat()' <<END
+$paint
+Paint is changeover.Value { fn is_same(self, _other: Self) -> Bool { true } }
+data Coat { paint: Paint }
+Coat is changeover.Recipe { may read; paint as :wetted }
+fn coat() -> Coat { panic("never built") }
+END
+done
+
+expect_refusal 'This member is `internal`' 'Coat { color: 1 }' <<'END'
+data Coat { color: Int }
+Coat is changeover.Recipe { fn compare_fields(self, _other: Self) -> List<Int> { [] } }
+END
+
 for holder in 'Bell' 'Bell?' 'List<Bell>' 'Map<Int, Bell>' '(Int, Bell)'; do
   expect_refusal 'Coat.bell holds another recipe' 'coat()' <<END
 data Bell { speed: Int, hose_set: Int }
