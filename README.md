@@ -44,7 +44,7 @@ Your program won't build if a recipe could hide a change, which is when:
 - it has no `is Recipe` line. If nothing in it is wetted, write a line with no marks.
 - its line says `skip` of a field, or the `is Value` line of a record inside it does.
 - an `is Value` line gives its own `is_same`.
-- a field with no mark holds another recipe, whose own marks would be ignored. The package can't see one that's in a Set, a Map's keys or a record's private field.
+- a field with no mark holds another recipe, whose own marks would be ignored. The package can't see one that's in a record's private field.
 
 ## What's proved
 For any number of fields, whichever of them are found to be wetted and to differ:

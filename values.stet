@@ -4,7 +4,7 @@
 // from itself. The NaN may be deep inside a field, beside something that really did change, so this
 // goes through the field's parts.
 
-import type_parts { Array, Refused, Slice }
+import type_parts { Array, Read, Refused, Slice }
 
 pub trait Value reads {
   // This is internal so that an importer's line can't replace it with a test that misses a change.
@@ -42,7 +42,17 @@ Deque<T: Value> is Value {
   }
 }
 
-Map<K: Key, V: Value> is Value {
+Read<T: Value> is Value {
+  fn is_same(self, other: Self) -> Bool { T.is_same(self, other) }
+}
+
+// A key can't hold a float, so `==` is right for it. It has to be a Value all the same, since that
+// is how a recipe that's held in a key is found.
+Set<K: Key + Value> is Value {
+  fn is_same(self, other: Self) -> Bool { self == other }
+}
+
+Map<K: Key + Value, V: Value> is Value {
   fn is_same(self, other: Self) -> Bool {
     @size == other.size and @all((key, value) => other.get(key) is some(its) and value.is_same(its))
   }

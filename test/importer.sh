@@ -108,7 +108,8 @@ data Coat { color: Int }
 Coat is changeover.Recipe { fn compare_fields(self, _other: Self) -> List<Int> { [] } }
 END
 
-for holder in 'Bell' 'Bell?' 'List<Bell>' 'Map<Int, Bell>' '(Int, Bell)'; do
+for holder in 'Bell' 'Bell?' 'List<Bell>' 'Map<Int, Bell>' '(Int, Bell)' 'Map<Bell, Int>' \
+  'Set<Bell>' 'read Bell' '[Bell]' '[Bell; 2]' 'Deque<Bell>' 'Box<Bell>' 'Frozen<Bell>'; do
   expect_refusal 'Coat.bell holds another recipe' 'coat()' <<END
 data Bell { speed: Int, hose_set: Int }
 Bell is changeover.Recipe { may read; hose_set as :wetted }

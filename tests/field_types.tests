@@ -95,6 +95,18 @@ test "a recipe may borrow its values" {
   expect differs(current, Borrowed { color: "blue", flows: flows[..2] })
 }
 
+data Lent { mix: read Mix }
+
+Lent is Recipe { mix as :wetted }
+
+test "a NaN in a borrowed record is no change, and hides none" {
+  slow = Mix { ratio: nan, pot_life: 3h }
+  fast = Mix { ratio: nan, pot_life: 2h }
+
+  expect not differs(Lent { mix: slow }, Lent { mix: slow })
+  expect differs(Lent { mix: slow }, Lent { mix: fast })
+}
+
 test "a map's order doesn't count, but its keys and its size do" {
   base = Only { value: Map<Text, Int>.of_pairs([("a", 1), ("b", 2)]) }
   reordered = Only { value: Map<Text, Int>.of_pairs([("b", 2), ("a", 1)]) }
