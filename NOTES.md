@@ -4,6 +4,7 @@
 - **Which step names a changed wetted field?** Both the flush and the refill are there because of it, but SPEC.md lets it appear in only one step. The refill names it, since that's where the new value goes in. The flush is of the whole path, and names no field.
 - **Is there a refill when only hardware changes, such as the hose set?** Yes. A flush leaves no paint in the path, so every flush is followed by a refill.
 - **Are the parameter changes one step or several?** There's one for each field, so that each can be timed.
+- **Should a type's own `equals` be believed?** No. It may leave out a cache, but it may as well leave out a tint, and a missed flush costs more than a refused build. So a collection from another package that has one can't be a field, apart from those that README.md lists.
 
 ## Rules that must always hold
 1. The robot is flushed exactly when a wetted field differs: old paint never meets new, and no solvent is wasted.

@@ -44,6 +44,7 @@ Your program won't build if a recipe could hide a change, which is when:
 - it has no `is Recipe` line. If nothing in it is wetted, write a line with no marks.
 - its line says `skip` of a field, or the `is Value` line of a record inside it does.
 - an `is Value` line gives its own `is_same`.
+- a record inside it has its own `equals`, and doesn't lend its fields with `is Value { may read }`. Map, Set, Deque, SortedMap, SortedSet and BitSet are accepted.
 - a field with no mark holds another recipe, whose own marks would be ignored. The package can't see one that's in a record's private field.
 
 ## What's proved

@@ -4,6 +4,8 @@
 // from itself. The NaN may be deep inside a field, beside something that really did change, so this
 // goes through the field's parts.
 
+import bitset { BitSet }
+import sorted { SortedMap, SortedSet }
 import type_parts { Array, Read, Refused, Slice }
 
 pub trait Value reads {
@@ -55,6 +57,23 @@ Set<K: Key + Value> is Value {
 Map<K: Key + Value, V: Value> is Value {
   fn is_same(self, other: Self) -> Bool {
     @size == other.size and @all((key, value) => other.get(key) is some(its) and value.is_same(its))
+  }
+}
+
+// These three have their own `equals`, which would be refused below. Theirs can be trusted, since
+// it only leaves out how the items are stored.
+BitSet is Value {
+  fn is_same(self, other: Self) -> Bool { self == other }
+}
+
+SortedSet<K: Key + Ordered + Value> is Value {
+  fn is_same(self, other: Self) -> Bool { self == other }
+}
+
+SortedMap<K: Key + Ordered + Value, V: Value> is Value {
+  fn is_same(self, other: Self) -> Bool {
+    @size == other.size
+      and @iter().all((key, value) => other.get(key) is some(its) and value.is_same(its))
   }
 }
 
@@ -117,7 +136,23 @@ every wrapper of Value is Value {
 
 // What's left has no parts to go through, such as an integer, a text or a type with private fields.
 every other Whole is Value {
-  fn is_same(self, other: Self) -> Bool { self == other }
+  const checked: () = refuse_own_equals()
+
+  // A bare `is Equal` compares every field, and doesn't count as a line here.
+  fn refuse_own_equals() fails Refused {
+    name = Self.facts.name
+    if Self.facts.has_line<Equal>() {
+      fail Refused {
+        message: "{name} has its own `equals`, which could hide a change. "
+          + "Lend its fields with `{name} is Value \{ may read }`, or keep its contents in a record.",
+      }
+    }
+  }
+
+  fn is_same(self, other: Self) -> Bool {
+    _ = checked
+    self == other
+  }
 }
 
 // A block can't ask for a built-in trait, so this stands for Equal.

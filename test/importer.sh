@@ -103,15 +103,43 @@ fn coat() -> Coat { panic("never built") }
 END
 done
 
+# Nor can it do that by way of `==`.
+paint='pub type Paint { base: Int = 0, tint: Int = 0 }'
+blind_equals='Paint is Equal { fn equals(self, other: Self) -> Bool { @base == other.base } }'
+
+for holder in 'Paint' 'List<(Int, Paint?)>'; do
+  expect_refusal 'Paint has its own `equals`' 'coat()' <<END
+$paint
+$blind_equals
+data Coat { paint: $holder }
+Coat is changeover.Recipe { may read; paint as :wetted }
+fn coat() -> Coat { panic("never built") }
+END
+done
+
+# Once it lends its fields, its own `equals` isn't asked. A bare `is Equal` hides nothing.
+for lines in "$blind_equals
+Paint is changeover.Value { may read }" 'Paint is Equal' 'Paint is Ordered'; do
+  expect_steps 'flush,refill paint' 'Coat { paint: Paint {} }' 'Coat { paint: Paint { tint: 1 } }' <<END
+$paint
+$lines
+data Coat { paint: Paint }
+Coat is changeover.Recipe { may read; paint as :wetted }
+END
+done
+
 expect_refusal 'This member is `internal`' 'Coat { color: 1 }' <<'END'
 data Coat { color: Int }
 Coat is changeover.Recipe { fn compare_fields(self, _other: Self) -> List<Int> { [] } }
 END
 
 for holder in 'Bell' 'Bell?' 'List<Bell>' 'Map<Int, Bell>' '(Int, Bell)' 'Map<Bell, Int>' \
-  'Set<Bell>' 'read Bell' '[Bell]' '[Bell; 2]' 'Deque<Bell>' 'Box<Bell>' 'Frozen<Bell>'; do
+  'Set<Bell>' 'read Bell' '[Bell]' '[Bell; 2]' 'Deque<Bell>' 'Box<Bell>' 'Frozen<Bell>' \
+  'SortedSet<Bell>' 'SortedMap<Bell, Int>' 'SortedMap<Int, Bell>'; do
   expect_refusal 'Coat.bell holds another recipe' 'coat()' <<END
+import sorted { SortedMap, SortedSet }
 data Bell { speed: Int, hose_set: Int }
+Bell is Ordered
 Bell is changeover.Recipe { may read; hose_set as :wetted }
 data Coat { bell: $holder }
 Coat is changeover.Recipe { may read }

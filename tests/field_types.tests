@@ -1,4 +1,6 @@
+import bitset { BitSet }
 import changeover { Recipe, Value }
+import sorted { SortedMap, SortedSet }
 import time
 
 // A recipe with one field, of any type.
@@ -156,4 +158,39 @@ test "without a NaN, a field differs just when it isn't equal" (a: Plain, b: Pla
   expect changeover.steps(a, b).flat_map(step => step.fields)
     == expected.map(((name, _)) => copy name)
   expect changeover.steps(a, a).is_empty()
+}
+
+type Nozzle = Int where 0 <= it <= 2  // With only three, two collections are often the same.
+
+fn sorted_map(entries: [(Nozzle, Bool)]) -> Only<SortedMap<Int, F64>> {
+  var flows = SortedMap<Int, F64>.new()
+  for (nozzle, is_known) in entries {
+    _ = flows.put(nozzle, if is_known { 1.0 } else { nan })
+  }
+
+  Only { value: flows }
+}
+
+test "a sorted map differs just when its entries do" (
+  a: List<(Nozzle, Bool)>,
+  b: List<(Nozzle, Bool)>,
+) {
+  expect differs(sorted_map(a), sorted_map(b)) == (Map.of_pairs(a) != Map.of_pairs(b))
+  expect not differs(sorted_map(a), sorted_map(a))
+}
+
+fn bit_set(nozzles: [Nozzle]) -> Only<BitSet> {
+  var bits = BitSet.new()
+  for nozzle in nozzles { _ = bits.add(nozzle) }
+  Only { value: bits }
+}
+
+test "a sorted set or a bit set differs just when its members do" (
+  a: List<Nozzle>,
+  b: List<Nozzle>,
+) {
+  is_changed = Set.of(a) != Set.of(b)
+
+  expect differs(Only { value: SortedSet.of(a) }, Only { value: SortedSet.of(b) }) == is_changed
+  expect differs(bit_set(a), bit_set(b)) == is_changed
 }
