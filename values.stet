@@ -14,11 +14,20 @@ pub trait Value reads {
 }
 
 F64 is Value {
-  fn is_same(self, other: F64) -> Bool { self == other or (@is_nan() and other.is_nan()) }
+  fn is_same(self, other: F64) -> Bool {
+    // `identical` takes all NaNs as one value, and tells every other float apart.
+    claim result == (identical(self, other) or (self == 0.0 and other == 0.0))
+
+    self == other or (@is_nan() and other.is_nan())
+  }
 }
 
 F32 is Value {
-  fn is_same(self, other: F32) -> Bool { self == other or (@is_nan() and other.is_nan()) }
+  fn is_same(self, other: F32) -> Bool {
+    claim result == (identical(self, other) or (self == 0.0 and other == 0.0))
+
+    self == other or (@is_nan() and other.is_nan())
+  }
 }
 
 List<T: Value> is Value {

@@ -27,6 +27,46 @@ test "floats have no tolerance, but the two zeros are the same" {
   expect not differs(Only { value: 0.0 }, Only { value: -0.0 })
 }
 
+// The floats in a row are the same as each other, and differ from those in every other row.
+const f64_rows: List<List<F64>> = [
+  [0.0, -0.0],
+  [nan, F64.from_bits(0x7ff8_0000_0000_0001), F64.from_bits(0xfff0_0000_0000_0001)],
+  [F64.from_bits(1)],
+  [1.0],
+  [1.0 + F64.epsilon()],
+  [-1.0],
+  [F64.max_value()],
+  [F64.infinity()],
+  [-F64.infinity()],
+]
+
+const f32_rows: List<List<F32>> = [
+  [0.0, -0.0],
+  [F32(nan), F32.from_bits(0x7fc0_0001), F32.from_bits(0xff80_0001)],
+  [F32.from_bits(1)],
+  [1.0],
+  [1.0 + F32.epsilon()],
+  [-1.0],
+  [F32.max_value()],
+  [F32.infinity()],
+  [-F32.infinity()],
+]
+
+fn expect_same_within_rows<T: Value + Plain>(rows: [List<T>]) {
+  for at, row in rows {
+    for other_at, other_row in rows {
+      for a in row {
+        for b in other_row {
+          expect differs(Only { value: a }, Only { value: b }) == (at != other_at)
+        }
+      }
+    }
+  }
+}
+
+test "every pair of awkward F64s is compared rightly" { expect_same_within_rows(f64_rows) }
+test "every pair of awkward F32s is compared rightly" { expect_same_within_rows(f32_rows) }
+
 type Ratio = distinct F64
 type Hardener = without | mixed(F64, Text)
 data Mix { ratio: F64, pot_life: Duration }
