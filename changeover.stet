@@ -90,6 +90,7 @@ pub fn steps<R: Recipe>(current: R, next: R) -> List<Step> {
   claim plan.flushes_when_needed(fields, result)
   claim plan.covers_each_change(fields, result)
   claim plan.names_the_right_fields(fields, result)
+  claim plan.adjusts_in_field_order(fields, result)
   claim plan.is_in_order(result)
   claim if fields.all(field => not field.differs) { result.is_empty() }
 

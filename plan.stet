@@ -25,6 +25,7 @@ pub fn steps_for(fields: [Field]) -> List<Step> {
   claim flushes_when_needed(fields, result)
   claim covers_each_change(fields, result)
   claim names_the_right_fields(fields, result)
+  claim adjusts_in_field_order(fields, result)
   claim is_in_order(result)
   claim if fields.all(field => not field.differs) { result.is_empty() }
 
@@ -76,6 +77,14 @@ pub spec fn names_the_right_fields(fields: [Field], steps: [Step]) -> Bool {
       :adjust => step.fields.size == 1
     }
   }
+}
+
+// The adjustments name the parameters that differ, one each, in the order of `fields`.
+pub spec fn adjusts_in_field_order(fields: [Field], steps: [Step]) -> Bool {
+  parameters = fields.filter(field => not field.is_wetted and field.differs)
+  adjustments = steps.filter(step => step.action == :adjust)
+  adjustments.size == parameters.size
+    and every at, step in adjustments { step.fields == [parameters[at].name] }
 }
 
 // Each refill comes straight after a flush and each flush straight before a refill, so paint never

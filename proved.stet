@@ -27,6 +27,22 @@ pub proof fn names_each_change_once(current: Basecoat, next: Basecoat) {
   claim is_named_if(changeover, "fan_air", current.fan_air != next.fan_air)
 }
 
+// The adjustments come in the order that their fields are declared, and so do the refill's names.
+pub proof fn keeps_the_declared_order(current: Basecoat, next: Basecoat) {
+  spec changeover = steps(current, next)
+  spec adjustments = changeover.filter(step => step.action == :adjust)
+
+  claim every at in 1..adjustments.size {
+    position_of(adjustments[at - 1].fields[0]) < position_of(adjustments[at].fields[0])
+  }
+
+  claim every step in changeover {
+    every at in 1..step.fields.size {
+      position_of(step.fields[at - 1]) < position_of(step.fields[at])
+    }
+  }
+}
+
 pub proof fn needs_no_steps_to_become_itself(recipe: Basecoat) {
   claim steps(recipe, recipe).is_empty()
 }
@@ -48,4 +64,16 @@ proof fn named_is_counted(changeover: [Step], name: Text) {
 
 spec fn is_named_if(changeover: [Step], name: Text, differs: Bool) -> Bool {
   times_named(changeover, name) == if differs { 1 } else { 0 }
+}
+
+// Where a field stands in Basecoat's declaration.
+spec fn position_of(name: Text) -> Int {
+  match name {
+    "flow_rate" => 0
+    "color" => 1
+    "bell_speed" => 2
+    "hose_set" => 3
+    "fan_air" => 4
+    else => 5
+  }
 }
