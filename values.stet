@@ -44,6 +44,9 @@ Slice<T: Value> is Value {
 
 Deque<T: Value> is Value {
   fn is_same(self, other: Self) -> Bool {
+    claim result
+      == (@size == other.size and every at, item in @items() { item.is_same(other.items()[at]) })
+
     if @size != other.size { return false }
     for at, item in self {
       if not item.is_same(other[at]) { return false }
@@ -65,7 +68,27 @@ Set<K: Key + Value> is Value {
 
 Map<K: Key + Value, V: Value> is Value {
   fn is_same(self, other: Self) -> Bool {
+    claim result == every key: K {
+      @has(key) == other.has(key) and if @has(key) { self[key].is_same(other[key]) }
+    }
+
+    // Only this map's keys are visited. The sizes rule out a key that's just in the other.
+    proof counts_keys(self, other)
+    proof counts_keys(other, self)
     @size == other.size and @all((key, value) => other.get(key) is some(its) and value.is_same(its))
+  }
+}
+
+proof fn counts_keys<K: Key, V>(map: Map<K, V>, larger: Map<K, V>) {
+  claim if every key, _ in map { larger.has(key) } {
+    map.size <= larger.size
+      and if map.size == larger.size {
+        every key, _ in larger { map.has(key) }
+      }
+  }
+
+  if every key, _ in map { larger.has(key) } {
+    pigeonhole(map.entry_list(), entry => entry.key, larger.entry_list().map(entry => entry.key))
   }
 }
 
@@ -87,6 +110,9 @@ SortedMap<K: Key + Ordered + Value, V: Value> is Value {
 }
 
 fn are_same<T: Value>(items: [T], others: [T]) -> Bool {
+  claim result
+    == (items.size == others.size and every at, item in items { item.is_same(others[at]) })
+
   if items.size != others.size { return false }
   for at, item in items {
     if not item.is_same(others[at]) { return false }
