@@ -3,6 +3,7 @@
 
 import ./changeover { Recipe, Step, steps }
 import ./plan { times_named }
+import ./values { Value }
 
 pub type HoseSet = narrow | wide
 
@@ -76,4 +77,102 @@ spec fn position_of(name: Text) -> Int {
     "fan_air" => 4
     else => 5
   }
+}
+
+// This recipe has a field of each kind that's compared by its parts, with a float inside.
+pub data Topcoat {
+  pigment: Pigment,
+  tints: List<Pigment>,
+  hardener: Hardener,
+  additives: Map<Text, F64>,
+  valves: Set<Int>,
+  shaping_air: [F64; 2],
+  passes: Deque<F64>,
+  voltage: Volts?,
+  nozzle: (Int, F32),
+}
+
+pub data Pigment { code: Text, share: F32 }
+pub type Hardener = without | mixed(F64, Text)
+pub type Volts = distinct F64
+
+Topcoat is Recipe {
+  pigment as :wetted, tints as :wetted, hardener as :wetted, additives as :wetted
+}
+
+pub proof fn flushes_exactly_for_a_change_inside_a_wetted_field(current: Topcoat, next: Topcoat) {
+  spec has_same_paint = same_pigment(current.pigment, next.pigment)
+    and same_tints(current.tints, next.tints)
+    and same_hardener(current.hardener, next.hardener)
+    and same_additives(current.additives, next.additives)
+
+  claim steps(current, next).any(step => step.action == :flush) == not has_same_paint
+}
+
+pub proof fn compares_every_part(a: Topcoat, b: Topcoat) {
+  claim Value.is_same(a.pigment, b.pigment) == same_pigment(a.pigment, b.pigment)
+  claim Value.is_same(a.tints, b.tints) == same_tints(a.tints, b.tints)
+  claim Value.is_same(a.hardener, b.hardener) == same_hardener(a.hardener, b.hardener)
+  claim Value.is_same(a.additives, b.additives) == same_additives(a.additives, b.additives)
+  claim Value.is_same(a.valves, b.valves) == (a.valves == b.valves)
+  claim Value.is_same(a.shaping_air, b.shaping_air) == same_floats(a.shaping_air, b.shaping_air)
+  claim Value.is_same(a.passes, b.passes) == same_floats(a.passes.items(), b.passes.items())
+  claim Value.is_same(a.voltage, b.voltage) == same_voltage(a.voltage, b.voltage)
+  claim Value.is_same(a.nozzle, b.nozzle)
+    == (a.nozzle.0 == b.nozzle.0 and same_f32(a.nozzle.1, b.nozzle.1))
+}
+
+pub proof fn names_each_nested_change_once(a: Topcoat, b: Topcoat) {
+  spec changeover = steps(a, b)
+
+  claim is_named_if(changeover, "pigment", not Value.is_same(a.pigment, b.pigment))
+  claim is_named_if(changeover, "tints", not Value.is_same(a.tints, b.tints))
+  claim is_named_if(changeover, "hardener", not Value.is_same(a.hardener, b.hardener))
+  claim is_named_if(changeover, "additives", not Value.is_same(a.additives, b.additives))
+  claim is_named_if(changeover, "valves", not Value.is_same(a.valves, b.valves))
+  claim is_named_if(changeover, "shaping_air", not Value.is_same(a.shaping_air, b.shaping_air))
+  claim is_named_if(changeover, "passes", not Value.is_same(a.passes, b.passes))
+  claim is_named_if(changeover, "voltage", not Value.is_same(a.voltage, b.voltage))
+  claim is_named_if(changeover, "nozzle", not Value.is_same(a.nozzle, b.nozzle))
+}
+
+pub proof fn nested_recipe_needs_no_steps_to_become_itself(recipe: Topcoat) {
+  claim steps(recipe, recipe).is_empty()
+}
+
+// These say by hand when two values are the same. They mustn't call `is_same`, which they check.
+spec fn same_f64(a: F64, b: F64) -> Bool {
+  if a.is_nan() { b.is_nan() } else { a == b }
+}
+
+spec fn same_f32(a: F32, b: F32) -> Bool {
+  if a.is_nan() { b.is_nan() } else { a == b }
+}
+
+spec fn same_floats(a: [F64], b: [F64]) -> Bool {
+  a.size == b.size and every at in 0..a.size { same_f64(a[at], b[at]) }
+}
+
+spec fn same_pigment(a: Pigment, b: Pigment) -> Bool {
+  a.code == b.code and same_f32(a.share, b.share)
+}
+
+spec fn same_tints(a: [Pigment], b: [Pigment]) -> Bool {
+  a.size == b.size and every at in 0..a.size { same_pigment(a[at], b[at]) }
+}
+
+spec fn same_hardener(a: Hardener, b: Hardener) -> Bool {
+  :mixed(ratio, name) = a else return b is :without
+  b is :mixed(its_ratio, its_name) and same_f64(ratio, its_ratio) and name == its_name
+}
+
+spec fn same_additives(a: Map<Text, F64>, b: Map<Text, F64>) -> Bool {
+  every name: Text {
+    a.has(name) == b.has(name) and if a.has(name) { same_f64(a[name], b[name]) }
+  }
+}
+
+spec fn same_voltage(a: Volts?, b: Volts?) -> Bool {
+  volts = a else return b is none
+  b is some(its) and same_f64(F64(volts), F64(its))
 }
