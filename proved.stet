@@ -122,6 +122,10 @@ pub proof fn compares_every_part(a: Topcoat, b: Topcoat) {
     == (a.nozzle.0 == b.nozzle.0 and same_f32(a.nozzle.1, b.nozzle.1))
 }
 
+pub proof fn compares_every_borrowed_item(a: [F64], b: [F64]) {
+  claim Value.is_same(a, b) == same_floats(a, b)
+}
+
 pub proof fn names_each_nested_change_once(a: Topcoat, b: Topcoat) {
   spec changeover = steps(a, b)
 

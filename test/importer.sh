@@ -92,6 +92,16 @@ data Coat { paint: Paint }
 Coat is changeover.Recipe { may read; paint as :wetted }
 END
 
+# With a line for Value, such a record is compared by its parts, so a NaN in it is no change.
+expect_steps '' 'Coat { paint: Paint {} }' 'Coat { paint: Paint {} }' <<'END'
+import json { Json }
+data Paint { base: F64 = 0.0 / 0.0, tint: Int = 0 }
+Paint is Json { skip tint }
+Paint is changeover.Value { may read }
+data Coat { paint: Paint }
+Coat is changeover.Recipe { may read; paint as :wetted }
+END
+
 # No type can bring its own comparison, which could miss a change or make one up.
 for paint in 'data Paint { tint: Int }' 'type Paint = red | blue' 'type Paint = distinct Int'; do
   expect_refusal 'This member is `internal`' 'coat()' <<END

@@ -134,6 +134,7 @@ test "a recipe may borrow its values" {
 
   expect not differs(current, current)
   expect differs(current, Borrowed { color: "red", flows: flows[..] })
+  expect differs(current, Borrowed { color: "red", flows: flows[1..] })
   expect differs(current, Borrowed { color: "blue", flows: flows[..2] })
 }
 
@@ -233,4 +234,37 @@ test "a sorted set or a bit set differs just when its members do" (
 
   expect differs(Only { value: SortedSet.of(a) }, Only { value: SortedSet.of(b) }) == is_changed
   expect differs(bit_set(a), bit_set(b)) == is_changed
+}
+
+data Blend { base: Int, tint: Int, flake: Int, solvent: Int }
+type Dose = skipped | dosed(Int, Int, Int, Int)
+
+test "a change to any one part of a record or a case is seen" {
+  var parts = [0; 4]
+  parts[each(0..4)] = 1
+  [base, tint, flake, solvent] = parts
+
+  plain = Blend { base: 0, tint: 0, flake: 0, solvent: 0 }
+  expect differs(Only { value: plain }, Only { value: Blend { base, tint, flake, solvent } })
+  expect differs(
+    Only { value: Dose.dosed(0, 0, 0, 0) },
+    Only { value: Dose.dosed(base, tint, flake, solvent) },
+  )
+}
+
+type Line = outlet(F32) | manifold(List<Line>)
+
+// The flow is `depth` manifolds down, and there's a NaN beside it at each level.
+fn line(depth: Int, flow: F32) -> Only<Line> {
+  var value = Line.outlet(flow)
+  for _ in 0..depth { value = :manifold([:outlet(F32(nan)), value]) }
+  Only { value }
+}
+
+test "a type that holds itself is compared all the way down" {
+  depth = each(0, 1, 2, 200)
+
+  expect not differs(line(depth, 1.0), line(depth, 1.0))
+  expect differs(line(depth, 1.0), line(depth, 2.0))
+  expect differs(line(depth, 1.0), line(depth + 1, 1.0))
 }
