@@ -38,25 +38,42 @@ That prints:
 Fields come in the order that they're declared. demo/main.stet lists and times the changeovers in a shift. Build it with `stet build demo/main.stet -o tmp/demo`.
 
 ## Writing a recipe
-A field can hold anything that has `==`, including floats, optionals, lists and other records. **A field with no mark is a parameter, and never causes a flush.** NOTES.md says how floats and nested records are compared.
+A field can hold anything that has `==`, including floats, optionals, lists and other records, unless it's refused below. **A field with no mark is a parameter, and never causes a flush.** NOTES.md says how floats and nested records are compared. In a generic recipe, each type parameter has to be a `Value`, even a key's.
 
 Your program won't build if a recipe could hide a change, which is when:
 - it has no `is Recipe` line. If nothing in it is wetted, write a line with no marks.
 - its line says `skip` of a field, or the `is Value` line of a record inside it does.
 - an `is Value` line gives its own `is_same`.
 - a record inside it has its own `equals`, and doesn't lend its fields with `is Value { may read }`. Map, Set, Deque, SortedMap, SortedSet and BitSet are accepted.
-- a field with no mark holds another recipe, whose own marks would be ignored. The package can't see one that's in a record's private field.
+- a field with no mark holds another recipe, whose own marks would be ignored.
+
+**Lend the fields of a record inside a recipe,** with `Paint is Value { may read }`, if it's a `pub type` with a private field, or skips a field for another library such as Json. Otherwise it's *closed*, and the package can only compare it with `==`. It can't see what a closed record holds, so:
+- a type in there that has its own `equals` isn't refused, and can hide a change.
+- a recipe in there isn't refused, and its marks are ignored.
+- a NaN in there counts as a change, even from a recipe to itself.
+
+The arguments of a stored function are closed too.
 
 ## What's proved
 For any number of fields, whichever of them are found to be wetted and to differ:
 - There's one full flush if a wetted field differs, and none otherwise.
 - Each field that differs is named in exactly one step, and nothing else is named. The refill names the wetted ones, and each other one has an adjustment to itself.
 - A refill always comes straight after a flush, a flush is always followed by a refill, and adjustments come last.
+- The refill's names and the adjustments keep the order that the fields were found in.
 - If no field differs, there are no steps.
 
-Reading a record's marks and finding which fields differ is proved too for one typical recipe, with a text, a float, an integer, a variant and an optional (proved.stet). For that recipe, the flush and the named fields follow from the fields' own values, a new color only comes in after a flush, and comparing a recipe with itself gives no steps.
+Of when two values are the same (values.stet):
+- Two F64s, or two F32s, are the same just when they're the same number or are both NaN. 0.0 and -0.0 are one number.
+- Two lists or two Deques are the same just when they have the same size, and the same item at each position. Two Maps are the same just when they have the same keys, and the same value for each. These are proved for a stand-in type of item, and take the comparison of the items as it's given.
+
+Reading a record's marks and finding which fields differ is proved for two recipes (proved.stet). For each, there's a flush just when a wetted field differs, each field is named once if it differs and otherwise never, and comparing a recipe with itself gives no steps. What "differs" means there is written out by hand from the fields' own values.
+- Basecoat has a text, an F64, an integer, a variant and an optional. It's also proved that a new color only comes in after a flush, and that the refill's names and the adjustments come in the order that their fields are declared.
+- Topcoat has an inner record with an F32, a list of those, a variant that holds values, a Map, a Set, an array, a Deque, an optional of a distinct type and a tuple.
+
+The proofs are about calls that return, and rely on the claims of Stet's own library. To prove a rule for a recipe of your own, put a claim on your function that calls `steps`.
 
 ## What's only tested
-- Reading the marks and finding the differences in other types of recipe, and so that such a recipe has no steps to itself. NOTES.md has the one known exception, which is a NaN in a nested record's private field.
-- The recipes that are refused.
+- Reading the marks, the order of the fields and finding the differences in other types of recipe, and so that such a recipe has no steps to itself. The known exceptions are all in closed records, above.
+- Comparing a Box, a Frozen, a `read T`, a SortedMap, a SortedSet, a BitSet, a closed record or a type that holds itself.
+- The recipes that are refused. Those checks run as your program is built, and nothing is checked at run time.
 - How steps print.

@@ -1,5 +1,6 @@
 // The claims on `steps` take the comparison of fields as it's given. These laws cover that part
-// too, for a typical recipe, by speaking of its fields directly. Users can't import this file.
+// too, for a typical recipe and for one with nested fields, by speaking of their fields directly.
+// Users can't import this file.
 
 import ./changeover { Recipe, Step, steps }
 import ./plan { times_named }
@@ -126,6 +127,7 @@ pub proof fn compares_every_borrowed_item(a: [F64], b: [F64]) {
   claim Value.is_same(a, b) == same_floats(a, b)
 }
 
+// This takes `is_same` as it's given. `compares_every_part` says what that is for each field.
 pub proof fn names_each_nested_change_once(a: Topcoat, b: Topcoat) {
   spec changeover = steps(a, b)
 
