@@ -157,6 +157,16 @@ fn coat() -> Coat { panic("never built") }
 END
 done
 
+# A key can't hide a recipe by skipping the field that holds it.
+expect_refusal 'Head skips bell' 'Coat { heads: Set.of([Head {}]) }' <<'END'
+data Bell { hose_set: Int }
+Bell is changeover.Recipe { may read; hose_set as :wetted }
+data Head { bell: Bell = Bell { hose_set: 1 } }
+Head is changeover.Value { may read; skip bell }
+data Coat { heads: Set<Head> }
+Coat is changeover.Recipe { may read }
+END
+
 # Once the field is marked, all of the inner recipe is wetted.
 expect_steps 'flush,refill bell' 'Coat { bell: Bell { speed: 1 } }' 'Coat { bell: Bell { speed: 2 } }' <<'END'
 data Bell { speed: Int }
