@@ -33,6 +33,28 @@ expect_refusal() {
   grep -qF "$1" build.log || { echo "expected '$1', but got:"; cat build.log; exit 1; }
 }
 
+# Prints each way for a field to hold the type $1, one to a line.
+holders_of() {
+  printf '%s\n' 'X' 'X?' 'List<X>' '[X]' '[X; 2]' 'Deque<X>' '(Int, X)' 'read X' 'Box<X>' \
+    'Frozen<X>' 'Set<X>' 'SortedSet<X>' 'Map<X, Int>' 'Map<Int, X>' 'SortedMap<X, Int>' \
+    'SortedMap<Int, X>' 'List<(Int, X?)>' 'Set<(Int, List<X>)>' | sed "s/X/$1/"
+}
+
+# Expects the refusal $1 however Coat's unmarked field `held` holds the type $2, which has to be
+# Ordered. The declarations are on standard input.
+expect_refusal_wherever_held() {
+  declarations=$(cat)
+  holders_of "$2" | while read -r holder; do
+    (expect_refusal "$1" 'coat()') <<END || { echo "That was for $holder."; exit 1; }
+import sorted { SortedMap, SortedSet }
+$declarations
+data Coat { held: $holder }
+Coat is changeover.Recipe { may read }
+fn coat() -> Coat { panic("never built") }
+END
+  done
+}
+
 # A recipe's private fields are compared if its line lends them.
 expect_steps 'flush,refill color,adjust flow' 'Coat { flow: 1, color: 1 }' 'Coat { flow: 2, color: 2 }' <<'END'
 pub type Coat { flow: Int, color: Int }
@@ -75,6 +97,12 @@ Coat is changeover.Recipe { may read; paint as :wetted }
 fn coat() -> Coat { panic("never built") }
 END
 done
+
+expect_refusal_wherever_held 'Paint skips tint' Paint <<'END'
+data Paint { base: Int, tint: Int = 0 }
+Paint is Ordered
+Paint is changeover.Value { may read; skip tint }
+END
 
 expect_refusal 'Paint skips tint' 'Coat { paint: Paint { base: 1 } }' <<'END'
 data Paint<T> { base: T, tint: Int = 0 }
@@ -143,19 +171,11 @@ data Coat { color: Int }
 Coat is changeover.Recipe { fn compare_fields(self, _other: Self) -> List<Int> { [] } }
 END
 
-for holder in 'Bell' 'Bell?' 'List<Bell>' 'Map<Int, Bell>' '(Int, Bell)' 'Map<Bell, Int>' \
-  'Set<Bell>' 'read Bell' '[Bell]' '[Bell; 2]' 'Deque<Bell>' 'Box<Bell>' 'Frozen<Bell>' \
-  'SortedSet<Bell>' 'SortedMap<Bell, Int>' 'SortedMap<Int, Bell>'; do
-  expect_refusal 'Coat.bell holds another recipe' 'coat()' <<END
-import sorted { SortedMap, SortedSet }
+expect_refusal_wherever_held 'Coat.held holds another recipe' Bell <<'END'
 data Bell { speed: Int, hose_set: Int }
 Bell is Ordered
 Bell is changeover.Recipe { may read; hose_set as :wetted }
-data Coat { bell: $holder }
-Coat is changeover.Recipe { may read }
-fn coat() -> Coat { panic("never built") }
 END
-done
 
 # A key can't hide a recipe by skipping the field that holds it.
 expect_refusal 'Head skips bell' 'Coat { heads: Set.of([Head {}]) }' <<'END'
