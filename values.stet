@@ -60,10 +60,13 @@ Read<T: Value> is Value {
   fn is_same(self, other: Self) -> Bool { T.is_same(self, other) }
 }
 
-// A key can't hold a float, so `==` is right for it. It has to be a Value all the same, since that
-// is how a recipe that's held in a key is found.
+// A key can't hold a float, so `==` is right for it. It has to be a Value all the same, and to pass
+// a Value's checks, since that is how a recipe that's held in a key is found.
 Set<K: Key + Value> is Value {
-  fn is_same(self, other: Self) -> Bool { self == other }
+  fn is_same(self, other: Self) -> Bool {
+    check_type<K>()
+    self == other
+  }
 }
 
 Map<K: Key + Value, V: Value> is Value {
@@ -71,6 +74,8 @@ Map<K: Key + Value, V: Value> is Value {
     claim result == every key: K {
       @has(key) == other.has(key) and if @has(key) { self[key].is_same(other[key]) }
     }
+
+    check_type<K>()
 
     // Only this map's keys are visited. The sizes rule out a key that's just in the other.
     proof counts_keys(self, other)
@@ -99,11 +104,15 @@ BitSet is Value {
 }
 
 SortedSet<K: Key + Ordered + Value> is Value {
-  fn is_same(self, other: Self) -> Bool { self == other }
+  fn is_same(self, other: Self) -> Bool {
+    check_type<K>()
+    self == other
+  }
 }
 
 SortedMap<K: Key + Ordered + Value, V: Value> is Value {
   fn is_same(self, other: Self) -> Bool {
+    check_type<K>()
     @size == other.size
       and @iter().all((key, value) => other.get(key) is some(its) and value.is_same(its))
   }
@@ -120,6 +129,10 @@ fn are_same<T: Value>(items: [T], others: [T]) -> Bool {
 
   true
 }
+
+// Stops the build if T, or a type inside it, is refused. A type is only checked where its `is_same`
+// is built, so this builds it and compares nothing.
+fn check_type<T: Value>() { _ = are_same<T>([], []) }
 
 every record of Value is Value {
   // This is worked out for each record as the program is built, so a refusal stops the build.
