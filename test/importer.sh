@@ -187,6 +187,29 @@ data Coat { heads: Set<Head> }
 Coat is changeover.Recipe { may read }
 END
 
+# A record that isn't `data` can't hide a change of tint, an inner recipe's marks or a NaN.
+expect_refusal "Mix doesn't lend its contents" 'Coat { mix: Mix {} }' <<END
+$paint
+$blind_equals
+type Mix { paint: Paint = Paint {} }
+data Coat { mix: Mix }
+Coat is changeover.Recipe { may read; mix as :wetted }
+END
+
+expect_refusal "Head doesn't lend its contents" 'Coat { head: Head {} }' <<'END'
+data Bell { hose_set: Int }
+Bell is changeover.Recipe { may read; hose_set as :wetted }
+type Head { bell: Bell = Bell { hose_set: 1 } }
+data Coat { head: Head }
+Coat is changeover.Recipe { may read }
+END
+
+expect_refusal "Mix doesn't lend its contents" 'Coat { mix: Mix { ratio: 0.0 / 0.0 } }' <<'END'
+type Mix { ratio: F64 }
+data Coat { mix: Mix }
+Coat is changeover.Recipe { may read; mix as :wetted }
+END
+
 # Once the field is marked, all of the inner recipe is wetted.
 expect_steps 'flush,refill bell' 'Coat { bell: Bell { speed: 1 } }' 'Coat { bell: Bell { speed: 2 } }' <<'END'
 data Bell { speed: Int }
