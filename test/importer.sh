@@ -210,6 +210,39 @@ data Coat { mix: Mix }
 Coat is changeover.Recipe { may read; mix as :wetted }
 END
 
+expect_refusal_wherever_held "Mix doesn't lend its contents" Mix <<'END'
+type Mix { ratio: Int }
+Mix is Ordered
+END
+
+# However a record of the program's own is closed to the package, it's refused. With the line that
+# the refusal asks for, its fields are compared as any others are.
+for mix in 'type Mix { ratio: F64 }' 'pub type Mix { ratio: F64 }' \
+  'pub type Mix { pub ratio: F64, lot: Int = 0 }' 'type Mix { ratio: F64 }
+Mix is Equal' 'type Mix { ratio: F64 }
+Mix is Ordered' 'import json { Json }
+data Mix { ratio: F64 = 0.0 }
+Mix is Json { skip ratio }'; do
+  closed="$mix
+data Coat { mix: Mix }
+Coat is changeover.Recipe { may read; mix as :wetted }
+fn coat(ratio: F64) -> Coat { Coat { mix: Mix { ratio } } }"
+  lent="$closed
+Mix is changeover.Value { may read }"
+
+  echo "$closed" | expect_refusal "Mix doesn't lend its contents" 'coat(1.0)'
+  echo "$lent" | expect_steps '' 'coat(0.0 / 0.0)' 'coat(0.0 / 0.0)'
+  echo "$lent" | expect_steps 'flush,refill mix' 'coat(1.0)' 'coat(2.0)'
+done
+
+# A line lends nothing unless it says `may read`.
+expect_refusal "Mix doesn't lend its contents" 'Coat { mix: Mix { ratio: 1.0 } }' <<'END'
+type Mix<T> { ratio: T }
+Mix<T: Equal> is changeover.Value
+data Coat { mix: Mix<F64> }
+Coat is changeover.Recipe { may read; mix as :wetted }
+END
+
 # Once the field is marked, all of the inner recipe is wetted.
 expect_steps 'flush,refill bell' 'Coat { bell: Bell { speed: 1 } }' 'Coat { bell: Bell { speed: 2 } }' <<'END'
 data Bell { speed: Int }
