@@ -1,7 +1,7 @@
 # Notes
 
 ## Open questions
-- **Should a closed record be refused?** That's one inside a recipe whose fields the package can't read (README.md). What it holds can break rules 1, 2 and 5 unseen: a NaN counts as a change, and a type with its own `equals` can hide one. It's accepted for now, since SPEC.md asks for any record, and nobody can lend the fields of another package's type. Asking for Key in place of Equal in values.stet would end both exceptions, but would refuse every closed record that holds a float, a Map or a Set.
+- **Should a closed value be refused?** That's another package's record with private fields, or a stored function's arguments (README.md). What it holds can break rules 1, 2 and 5 unseen: a NaN counts as a change, a type with its own `equals` can hide one, and an inner recipe's marks are ignored. It's accepted for now, since SPEC.md asks for any record, and the importer has no way to lend it. Asking for Key in place of Equal in values.stet would end the first two, but would refuse every stored function, every Url, and every closed record that holds a float, a Map or a Set.
 - **Which step names a changed wetted field?** Both the flush and the refill are there because of it, but SPEC.md lets it appear in only one step. The refill names it, since that's where the new value goes in. The flush is of the whole path, and names no field.
 - **Is there a refill when only hardware changes, such as the hose set?** Yes. A flush leaves no paint in the path, so every flush is followed by a refill.
 - **Are the parameter changes one step or several?** There's one for each field, so that each can be timed.
@@ -16,6 +16,6 @@
 
 ## Other rules
 - A field differs if any part of it does. Floats have no tolerance, 0.0 is the same as -0.0, and a NaN is the same as a NaN.
-- A closed record is compared by `==`. So a NaN in it counts as a change, since calling it unchanged could miss a flush.
+- A closed value is compared by `==`. So a NaN in it counts as a change, since calling it unchanged could miss a flush.
 - The order of a Map's or a Set's entries doesn't count.
 - Only a recipe's own marks count. A field that holds a record is wetted or not as a whole, and steps give just that field's name.

@@ -44,15 +44,14 @@ Your program won't build if a recipe could hide a change, which is when:
 - it has no `is Recipe` line. If nothing in it is wetted, write a line with no marks.
 - its line says `skip` of a field, or the `is Value` line of a record inside it does.
 - an `is Value` line gives its own `is_same`.
-- a record inside it has its own `equals`, and doesn't lend its fields with `is Value { may read }`. Map, Set, Deque, SortedMap, SortedSet and BitSet are accepted.
+- a record of yours inside it doesn't lend its fields. A `data` record needs no line, unless it skips a field for another library such as Json. Any other needs `Paint is Value { may read }`. A `foreign type` of yours can't be lent, so keep its name or number in the recipe.
+- another package's record inside it has its own `equals`. Map, Set, Deque, SortedMap, SortedSet and BitSet are accepted.
 - a field with no mark holds another recipe, whose own marks would be ignored.
 
-**Lend the fields of a record inside a recipe,** with `Paint is Value { may read }`, if it's a `pub type` with a private field, or skips a field for another library such as Json. Otherwise it's *closed*, and the package can only compare it with `==`. It can't see what a closed record holds, so:
+**Another package's record with private fields is *closed*,** unless that package lends them, and so are the arguments of a stored function. They can only be compared with `==`, so:
 - a type in there that has its own `equals` isn't refused, and can hide a change.
 - a recipe in there isn't refused, and its marks are ignored.
 - a NaN in there counts as a change, even from a recipe to itself.
-
-The arguments of a stored function are closed too.
 
 ## What's proved
 For any number of fields, whichever of them are found to be wetted and to differ:
@@ -73,7 +72,7 @@ Reading a record's marks and finding which fields differ is proved for two recip
 The proofs are about calls that return, and rely on the claims of Stet's own library. To prove a rule for a recipe of your own, put a claim on your function that calls `steps`.
 
 ## What's only tested
-- Reading the marks, the order of the fields and finding the differences in other types of recipe, and so that such a recipe has no steps to itself. The known exceptions are all in closed records, above.
-- Comparing a Box, a Frozen, a `read T`, a SortedMap, a SortedSet, a BitSet, a closed record or a type that holds itself.
+- Reading the marks, the order of the fields and finding the differences in other types of recipe, and so that such a recipe has no steps to itself. The known exceptions are all in closed values, above.
+- Comparing a Box, a Frozen, a `read T`, a SortedMap, a SortedSet, a BitSet, a Decimal, an index, a closed value or a type that holds itself.
 - The recipes that are refused. Those checks run as your program is built, and nothing is checked at run time.
 - How steps print.

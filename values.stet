@@ -182,17 +182,37 @@ every wrapper of Value is Value {
   }
 }
 
+// A program declares these too, but each is just a number, with no fields to lend.
+every Decimal is Value {
+  fn is_same(self, other: Self) -> Bool { self == other }
+}
+
+every Index is Value {
+  fn is_same(self, other: Self) -> Bool { self == other }
+}
+
 // What's left has no parts to go through, such as an integer, a text or a type with private fields.
 every other Whole is Value {
-  const checked: () = refuse_own_equals()
+  const checked: () = refuse_hidden_contents()
 
-  // A bare `is Equal` compares every field, and doesn't count as a line here.
-  fn refuse_own_equals() fails Refused {
+  fn refuse_hidden_contents() fails Refused {
     name = Self.facts.name
+
+    // A bare `is Equal` compares every field, and doesn't count as a line here.
     if Self.facts.has_line<Equal>() {
       fail Refused {
         message: "{name} has its own `equals`, which could hide a change. "
           + "Lend its fields with `{name} is Value \{ may read }`, or keep its contents in a record.",
+      }
+    }
+
+    // Nothing in a closed type can be checked, so it could hold a recipe, a NaN or a type with its
+    // own `equals`. Another package's is let through, since only that package could lend it.
+    is_programs_own = Self.facts.full_name.starts_with("./")
+    if is_programs_own and not Self.facts.has_line<SafeString>() {
+      fail Refused {
+        message: "{name} doesn't lend its contents, which could hide a change. "
+          + "Write `{name} is Value \{ may read }` in its module.",
       }
     }
   }

@@ -4,7 +4,8 @@ set -e
 
 package=$PWD
 project=$(mktemp -d)
-trap 'rm -rf "$project"' EXIT
+vendor=$(mktemp -d)
+trap 'rm -rf "$project" "$vendor"' EXIT
 cd "$project"
 head -n 1 "$package/package.stet" > package.stet
 mkdir src
@@ -69,13 +70,6 @@ data Coat { mix: Mix }
 Coat is changeover.Recipe { may read; mix as :wetted }
 END
 
-# If they aren't lent, a NaN counts as a change, since it could hide one.
-expect_steps 'flush,refill mix' 'Coat { mix: Mix { ratio: 0.0 / 0.0 } }' 'Coat { mix: Mix { ratio: 0.0 / 0.0 } }' <<'END'
-pub type Mix { ratio: F64 }
-data Coat { mix: Mix }
-Coat is changeover.Recipe { may read; mix as :wetted }
-END
-
 expect_refusal "Coat doesn't say which of its fields are wetted" 'Coat { color: 1 }' <<'END'
 data Coat { color: Int }
 END
@@ -116,6 +110,7 @@ expect_steps 'flush,refill paint' 'Coat { paint: Paint {} }' 'Coat { paint: Pain
 import json { Json }
 data Paint { base: Int = 0, tint: Int = 0 }
 Paint is Json { skip tint }
+Paint is changeover.Value { may read }
 data Coat { paint: Paint }
 Coat is changeover.Recipe { may read; paint as :wetted }
 END
@@ -155,12 +150,12 @@ fn coat() -> Coat { panic("never built") }
 END
 done
 
-# Once it lends its fields, its own `equals` isn't asked. A bare `is Equal` hides nothing.
-for lines in "$blind_equals
-Paint is changeover.Value { may read }" 'Paint is Equal' 'Paint is Ordered'; do
+# Once it lends its fields, its own `equals` isn't asked.
+for line in "$blind_equals" 'Paint is Equal' 'Paint is Ordered'; do
   expect_steps 'flush,refill paint' 'Coat { paint: Paint {} }' 'Coat { paint: Paint { tint: 1 } }' <<END
 $paint
-$lines
+$line
+Paint is changeover.Value { may read }
 data Coat { paint: Paint }
 Coat is changeover.Recipe { may read; paint as :wetted }
 END
@@ -241,6 +236,43 @@ type Mix<T> { ratio: T }
 Mix<T: Equal> is changeover.Value
 data Coat { mix: Mix<F64> }
 Coat is changeover.Recipe { may read; mix as :wetted }
+END
+
+# Only another package can lend its own types, so they're compared by `==`. A bare `is Equal` or
+# `is Ordered` hides nothing.
+head -n 1 package.stet > "$vendor/package.stet"
+cat > "$vendor/paints.stet" <<END
+pub module
+
+pub type Mix { ratio: F64 }
+Mix is Equal
+pub fn Mix.new(ratio: F64) -> Mix { Mix { ratio } }
+
+pub type Code { number: Int }
+Code is Ordered
+pub fn Code.new(number: Int) -> Code { Code { number } }
+
+$paint
+$blind_equals
+END
+stet add "$vendor" vendor/paints > /dev/null
+
+coat='import vendor/paints { Code, Mix }
+data Coat { mix: Mix, code: Code }
+Coat is changeover.Recipe { may read; mix as :wetted }
+fn coat(ratio: F64, code: Int) -> Coat { Coat { mix: Mix(ratio), code: Code(code) } }'
+
+echo "$coat" | expect_steps '' 'coat(1.0, 1)' 'coat(1.0, 1)'
+echo "$coat" | expect_steps 'flush,refill mix,adjust code' 'coat(1.0, 1)' 'coat(2.0, 2)'
+
+# A NaN in one counts as a change, since it could hide one.
+echo "$coat" | expect_steps 'flush,refill mix' 'coat(0.0 / 0.0, 1)' 'coat(0.0 / 0.0, 1)'
+
+expect_refusal 'Paint has its own `equals`' 'coat()' <<'END'
+import vendor/paints { Paint }
+data Coat { paint: Paint }
+Coat is changeover.Recipe { may read; paint as :wetted }
+fn coat() -> Coat { panic("never built") }
 END
 
 # Once the field is marked, all of the inner recipe is wetted.

@@ -268,3 +268,25 @@ test "a type that holds itself is compared all the way down" {
   expect differs(line(depth, 1.0), line(depth, 2.0))
   expect differs(line(depth, 1.0), line(depth + 1, 1.0))
 }
+
+type Rack { cans: List<Text> }
+type CanId = index of Rack.cans
+type Label { text: Text }
+
+Label is SafeString
+
+fn flow_at(speed: Int, gain: Int) -> Int { speed * gain }
+
+data Curved { flow: fn(Int) -> Int }
+
+Curved is Recipe {}
+
+test "an index, a safe string and a stored function need no line" {
+  (a, b) = (each(1, 2), each(1, 2))
+  is_changed = a != b
+
+  expect differs(Only { value: CanId(a) }, Only { value: CanId(b) }) == is_changed
+  expect differs(Only { value: Label { text: "{a}" } }, Only { value: Label { text: "{b}" } })
+    == is_changed
+  expect differs(Curved { flow: flow_at(_, a) }, Curved { flow: flow_at(_, b) }) == is_changed
+}
