@@ -5,7 +5,8 @@ set -e
 package=$PWD
 project=$(mktemp -d)
 vendor=$(mktemp -d)
-trap 'rm -rf "$project" "$vendor"' EXIT
+library=$(mktemp -d)
+trap 'rm -rf "$project" "$vendor" "$library"' EXIT
 cd "$project"
 head -n 1 "$package/package.stet" > package.stet
 mkdir src
@@ -273,6 +274,28 @@ import vendor/paints { Paint }
 data Coat { paint: Paint }
 Coat is changeover.Recipe { may read; paint as :wetted }
 fn coat() -> Coat { panic("never built") }
+END
+
+# Checks a package that declares the recipes on standard input, and never calls `steps` itself.
+check_library() {
+  { printf 'pub module\nimport shop/changeover\n'; cat; } > "$library/recipes.stet"
+  (cd "$library" && stet check) > build.log 2>&1
+}
+
+expect_library_refusal() {
+  if check_library; then echo "expected '$1', but the package passed"; exit 1; fi
+  grep -qF "$1" build.log || { echo "expected '$1', but got:"; cat build.log; exit 1; }
+}
+
+head -n 1 package.stet > "$library/package.stet"
+(cd "$library" && stet add "$package" shop/changeover > /dev/null)
+
+# Its importers would take its closed records on trust, so it's refused where it's written.
+expect_library_refusal "Mix doesn't lend its contents" <<'END'
+pub type Mix { ratio: F64 }
+Mix is Equal
+pub data Coat { mix: Mix }
+pub Coat is changeover.Recipe { may read; mix as :wetted }
 END
 
 # Once the field is marked, all of the inner recipe is wetted.
