@@ -298,6 +298,39 @@ pub data Coat { mix: Mix }
 pub Coat is changeover.Recipe { may read; mix as :wetted }
 END
 
+# So is each other kind of recipe that a program couldn't use, and a sound one passes.
+recipes='pub data Bell { hose_set: Int = 0 }
+pub Bell is changeover.Recipe { may read; hose_set as :wetted }
+pub data Coat { bells: Set<Bell>, flow: Int = 0 }'
+
+check_library <<END || { cat build.log; exit 1; }
+$recipes
+pub Coat is changeover.Recipe { may read; bells as :wetted }
+END
+
+expect_library_refusal 'Coat.bells holds another recipe' <<END
+$recipes
+pub Coat is changeover.Recipe { may read }
+END
+
+expect_library_refusal 'Coat skips flow' <<END
+$recipes
+pub Coat is changeover.Recipe { may read; bells as :wetted; skip flow }
+END
+
+expect_library_refusal 'Bell skips hose_set' <<END
+$recipes
+pub Coat is changeover.Recipe { may read; bells as :wetted }
+pub Bell is changeover.Value { may read; skip hose_set }
+END
+
+expect_library_refusal 'Paint has its own `equals`' <<END
+$paint
+$blind_equals
+pub data Coat { paint: Paint }
+pub Coat is changeover.Recipe { may read; paint as :wetted }
+END
+
 # Once the field is marked, all of the inner recipe is wetted.
 expect_steps 'flush,refill bell' 'Coat { bell: Bell { speed: 1 } }' 'Coat { bell: Bell { speed: 2 } }' <<'END'
 data Bell { speed: Int }
