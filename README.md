@@ -48,6 +48,8 @@ Your program won't build if a recipe could hide a change, which is when:
 - another package's record inside it has its own `equals`. Map, Set, Deque, SortedMap, SortedSet and BitSet are accepted.
 - a field with no mark holds another recipe, whose own marks would be ignored.
 
+A generic recipe is only checked where `steps` is called. So if you publish one in a package, call `steps` on it in a test.
+
 **Another package's record with private fields is *closed*,** unless that package lends them, and so are the arguments of a stored function. They can only be compared with `==`, so:
 - a type in there that has its own `equals` isn't refused, and can hide a change.
 - a recipe in there isn't refused, and its marks are ignored.

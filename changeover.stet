@@ -28,13 +28,17 @@ pub type Mark = wetted
 pub trait Recipe reads {
   note Mark
 
+  // A trait's constant is worked out for each line that isn't generic, even if nothing calls
+  // `steps`. So a package of recipes is checked by its author, who can still lend its records.
+  internal const checked: ()
+
   // Returns an entry for each field, in the order that they're declared.
   internal compare_fields(self, other: Self) -> List<Field> uses nothing
 }
 
 every record of Value is Recipe {
   // This is worked out for each recipe as the program is built, so a refusal stops the build.
-  const checked: () = refuse_hidden_changes()
+  checked = refuse_hidden_changes()
 
   // Refuses a type whose changeovers could silently leave out a flush or a field.
   fn refuse_hidden_changes() fails Refused {
@@ -55,6 +59,7 @@ every record of Value is Recipe {
     }
 
     for part<F> in Self {
+      values.check_type<F>()
       if part.note is none and F.facts.leads_to<Recipe>() {
         fail Refused {
           message: "{recipe}.{part.name} holds another recipe, whose marks would be ignored. "
@@ -66,7 +71,7 @@ every record of Value is Recipe {
   }
 
   fn compare_fields(self, other: Self) -> List<Field> {
-    _ = checked  // A type with no line is only checked if its code names the constant.
+    _ = Self.checked  // A generic recipe, or a type with no line, is only checked if it's named.
 
     var fields = List<Field>()
     for part<F> in Self {

@@ -132,7 +132,7 @@ fn are_same<T: Value>(items: [T], others: [T]) -> Bool {
 
 // Stops the build if T, or a type inside it, is refused. A type is only checked where its `is_same`
 // is built, so this builds it and compares nothing.
-fn check_type<T: Value>() { _ = are_same<T>([], []) }
+pub fn check_type<T: Value>() { _ = are_same<T>([], []) }
 
 every record of Value is Value {
   // This is worked out for each record as the program is built, so a refusal stops the build.
@@ -147,7 +147,7 @@ every record of Value is Value {
   }
 
   fn is_same(self, other: Self) -> Bool {
-    _ = checked  // A generic record is only checked if its code names the constant.
+    _ = checked  // A block's own constant is only worked out if its code names it.
 
     for part<F> in Self {
       if not self[part].is_same(other[part]) { return false }

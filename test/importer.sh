@@ -162,9 +162,22 @@ Coat is changeover.Recipe { may read; paint as :wetted }
 END
 done
 
-expect_refusal 'This member is `internal`' 'Coat { color: 1 }' <<'END'
+# A recipe can't bring its own comparison or its own checks, either alone or together.
+own_comparison='fn compare_fields(self, _other: Self) -> List<Int> { [] }'
+
+expect_refusal 'has nothing for `checked`' 'Coat { color: 1 }' <<END
 data Coat { color: Int }
-Coat is changeover.Recipe { fn compare_fields(self, _other: Self) -> List<Int> { [] } }
+Coat is changeover.Recipe { $own_comparison }
+END
+
+expect_refusal 'has nothing for `compare_fields`' 'Coat { color: 1 }' <<'END'
+data Coat { color: Int }
+Coat is changeover.Recipe { may read; checked = () }
+END
+
+expect_refusal 'This member is `internal`' 'Coat { color: 1 }' <<END
+data Coat { color: Int }
+Coat is changeover.Recipe { checked = (); $own_comparison }
 END
 
 expect_refusal_wherever_held 'Coat.held holds another recipe' Bell <<'END'
