@@ -2,6 +2,8 @@
 // too, for a typical recipe and for one with nested fields, by speaking of their fields directly.
 // Users can't import this file.
 
+must be proved
+
 import ./changeover { Recipe, Step, steps }
 import ./plan { times_named }
 import ./values { Value }
