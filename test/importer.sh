@@ -360,3 +360,13 @@ $(seq -f '  field_%g: Int = 0,' 999)
 }
 Coat is changeover.Recipe { may read; last as :wetted }
 END
+
+# Nor is there one on the fields of a record inside a recipe.
+expect_steps 'flush,refill mix' 'Coat { mix: Mix {} }' 'Coat { mix: Mix { last: 1 } }' <<END
+data Mix {
+$(seq -f '  field_%g: Int = 0,' 999)
+  last: Int = 0,
+}
+data Coat { mix: Mix }
+Coat is changeover.Recipe { may read; mix as :wetted }
+END
