@@ -1,7 +1,8 @@
 # Notes
 
 ## Open questions
-- **Should a closed value be refused?** That's another package's record with private fields, or a stored function's arguments (README.md). What it holds can break rules 1, 2 and 5 unseen: a NaN counts as a change, a type with its own `equals` can hide one, and an inner recipe's marks are ignored. It's accepted for now, since SPEC.md asks for any record, and the importer has no way to lend it. Asking for Key in place of Equal in values.stet would end the first two, but would refuse every stored function, every Url, and every closed record that holds a float, a Map or a Set.
+- **Should a closed value be refused?** That's another package's record whose fields can't be read, or a stored function's arguments (README.md). What it holds can break rules 1, 2 and 5 unseen: a NaN counts as a change, a type with its own `equals` can hide one, and an inner recipe's marks are ignored. It's accepted for now, since SPEC.md asks for any record, and the importer has no way to lend it. Asking for Key in place of Equal in values.stet would end the first two, but would refuse every stored function, every Url, and every closed record that holds a float, a Map or a Set.
+- **Should an inner recipe's marks count?** They don't. The field that holds it has to be marked, even if nothing in the inner recipe is wetted, and then a change to one of its parameters takes a flush. Following the inner marks would save that solvent, but the steps would need names such as `bell.speed`.
 - **Which step names a changed wetted field?** Both the flush and the refill are there because of it, but SPEC.md lets it appear in only one step. The refill names it, since that's where the new value goes in. The flush is of the whole path, and names no field.
 - **Is there a refill when only hardware changes, such as the hose set?** Yes. A flush leaves no paint in the path, so every flush is followed by a refill.
 - **Are the parameter changes one step or several?** There's one for each field, so that each can be timed.

@@ -50,7 +50,7 @@ Your program won't build if a recipe could hide a change, which is when:
 
 A generic recipe is only checked where `steps` is called. So if you publish one in a package, call `steps` on it in a test.
 
-**Another package's record with private fields is *closed*,** unless that package lends them, and so are the arguments of a stored function. They can only be compared with `==`, so:
+**Another package's record is *closed*** if it has private or skipped fields that its package doesn't lend. So are the arguments of a stored function. They can only be compared with `==`, so:
 - a type in there that has its own `equals` isn't refused, and can hide a change.
 - a recipe in there isn't refused, and its marks are ignored.
 - a NaN in there counts as a change, even from a recipe to itself.
