@@ -184,3 +184,46 @@ spec fn same_voltage(a: Volts?, b: Volts?) -> Bool {
   volts = a else return b is none
   b is some(its) and same_f64(F64(volts), F64(its))
 }
+
+// This recipe holds others: Bell is two deep in `arm`, and wetted as a whole in `spare`.
+pub data Robot { flow: Int, arm: Arm, color: Text, spare: Bell }
+pub data Arm { bell: Bell, reach: Int }
+pub data Bell { speed: F64, hose_set: HoseSet }
+
+Robot is Recipe { color as :wetted, spare as :wetted }
+Arm is Recipe {}
+Bell is Recipe { hose_set as :wetted }
+
+pub proof fn flushes_exactly_for_a_wetted_change_at_any_depth(a: Robot, b: Robot) {
+  spec has_same_path = a.arm.bell.hose_set == b.arm.bell.hose_set
+    and a.color == b.color
+    and same_bell(a.spare, b.spare)
+
+  claim steps(a, b).any(step => step.action == :flush) == not has_same_path
+}
+
+pub proof fn names_each_inner_change_once_by_its_path(a: Robot, b: Robot) {
+  spec changeover = steps(a, b)
+  spec (bell, next_bell) = (a.arm.bell, b.arm.bell)
+
+  claim is_named_if(changeover, "flow", a.flow != b.flow)
+  claim is_named_if(changeover, "arm.bell.speed", not same_f64(bell.speed, next_bell.speed))
+  claim is_named_if(changeover, "arm.bell.hose_set", bell.hose_set != next_bell.hose_set)
+  claim is_named_if(changeover, "arm.reach", a.arm.reach != b.arm.reach)
+  claim is_named_if(changeover, "color", a.color != b.color)
+  claim is_named_if(changeover, "spare", not same_bell(a.spare, b.spare))
+}
+
+// So no holder is named beside its fields, and no field of `spare` is named beside it.
+pub proof fn gives_no_other_name(a: Robot, b: Robot, name: Text) {
+  claim name is "flow" | "arm.bell.speed" | "arm.bell.hose_set" | "arm.reach" | "color" | "spare"
+    or times_named(steps(a, b), name) == 0
+}
+
+pub proof fn recipe_of_recipes_needs_no_steps_to_become_itself(recipe: Robot) {
+  claim steps(recipe, recipe).is_empty()
+}
+
+spec fn same_bell(a: Bell, b: Bell) -> Bool {
+  same_f64(a.speed, b.speed) and a.hose_set == b.hose_set
+}
