@@ -38,17 +38,31 @@ That prints:
 Fields come in the order that they're declared. demo/main.stet lists and times the changeovers in a shift. Build it with `stet build demo/main.stet -o tmp/demo`.
 
 ## Writing a recipe
-A field can hold anything that has `==`, including floats, optionals, lists and other records, unless it's refused below. **A field with no mark is a parameter, and never causes a flush.** NOTES.md says how floats and nested records are compared. In a generic recipe, each type parameter has to be a `Value`, even a key's.
+A field can hold anything that has `==`, including floats, optionals, lists and other records, unless it's refused below. **A field with no mark is a parameter, and never causes a flush, unless it's a recipe itself.** NOTES.md says how floats are compared. In a generic recipe, each type parameter has to be a `Value`, even a key's.
 
-Your program won't build if a recipe could hide a change, which is when:
+To group settings, make one recipe a field of another, to any depth:
+
+```stet
+data Bell { speed: F64, hose_set: Int }
+data Coat { flow: Int, bell: Bell, color: Text }
+
+Bell is Recipe { may read; hose_set as :wetted }
+Coat is Recipe { may read; color as :wetted }
+```
+
+Since `bell` has no mark, Bell's fields are compared in its place, each by its own mark, and steps name them by their paths. A new speed is just `adjust: bell.speed`, and a new hose set is a flush and `refill: bell.hose_set`. There's still one flush and one refill at most. A field that's marked is wetted as a whole, under its own name, whatever it holds. A record that isn't a recipe is one field.
+
+An inner recipe needs no `is Value` line. If it has private fields and is held in another module, its line has to begin with `pub`, even where it's in a marked field.
+
+Your program won't build if a recipe, or one inside it, could hide a change, which is when:
 - it has no `is Recipe` line. If nothing in it is wetted, write a line with no marks.
 - its line says `skip` of a field, or the `is Value` line of a record inside it does.
 - an `is Value` line gives its own `is_same`.
 - a record of yours inside it doesn't lend its fields. A `data` record needs no line, unless it skips a field for another library such as Json. Any other needs `Paint is Value { may read }`. A `foreign type` of yours can't be lent, so keep its name or number in the recipe.
 - another package's record inside it has its own `equals`. Map, Set, Deque, SortedMap, SortedSet and BitSet are accepted.
-- a field with no mark holds another recipe, whose own marks would be ignored.
+- a field with no mark holds a recipe in some other way, such as in a list, an optional or a record that isn't a recipe. Its marks would be ignored there.
 
-A generic recipe is only checked where `steps` is called. So if you publish one in a package, call `steps` on it in a test.
+A generic recipe is only checked where `steps` is called on it, or another recipe holds it. So if you publish one in a package, call `steps` on it in a test.
 
 **Another package's record is *closed*** if it has private or skipped fields that its package doesn't lend. So are the arguments of a stored function. They can only be compared with `==`, so:
 - a type in there that has its own `equals` isn't refused, and can hide a change.
@@ -67,14 +81,15 @@ Of when two values are the same (values.stet):
 - Two F64s, or two F32s, are the same just when they're the same number or are both NaN. 0.0 and -0.0 are one number.
 - Two lists or two Deques are the same just when they have the same size, and the same item at each position. Two Maps are the same just when they have the same keys, and the same value for each. These are proved for a stand-in type of item, and take the comparison of the items as it's given.
 
-Reading a record's marks and finding which fields differ is proved for two recipes (proved.stet). For each, there's a flush just when a wetted field differs, each field is named once if it differs and otherwise never, and comparing a recipe with itself gives no steps. What "differs" means there is written out by hand from the fields' own values.
+Reading a record's marks and finding which fields differ is proved for three recipes (proved.stet). For each, there's a flush just when a wetted field differs, each field is named once if it differs and otherwise never, and comparing a recipe with itself gives no steps. What "differs" means there is written out by hand from the fields' own values.
 - Basecoat has a text, an F64, an integer, a variant and an optional. It's also proved that a new color only comes in after a flush, and that the refill's names and the adjustments come in the order that their fields are declared.
 - Topcoat has an inner record with an F32, a list of those, a variant that holds values, a Map, a Set, an array, a Deque, an optional of a distinct type and a tuple.
+- Robot holds one recipe two deep with no mark, and another in a marked field. It's also proved that steps give no names but its fields' paths, and that the inner fields are found in their holder's place.
 
 The proofs are about calls that return, and rely on the claims of Stet's own library. To prove a rule for a recipe of your own, put a claim on your function that calls `steps`.
 
 ## What's only tested
 - Reading the marks, the order of the fields and finding the differences in other types of recipe, and so that such a recipe has no steps to itself. The known exceptions are all in closed values, above.
-- Comparing a Box, a Frozen, a `read T`, a SortedMap, a SortedSet, a BitSet, a Decimal, an index, a closed value or a type that holds itself.
+- Comparing a recipe with private fields inside a marked field, a Box, a Frozen, a `read T`, a SortedMap, a SortedSet, a BitSet, a Decimal, an index, a closed value or a type that holds itself.
 - The recipes that are refused. Those checks run as your program is built, and nothing is checked at run time.
 - How steps print.

@@ -16,7 +16,8 @@ pub type Action = plan.Action
 // name this, as in `Coat<T: Value> is Recipe`.
 pub trait Value = values.Value
 
-// Marks a field that touches the paint path. A field with no mark is a parameter.
+// Marks a field that touches the paint path, with all that it holds. A field with no mark is a
+// parameter, unless it's a recipe itself. Then that recipe's own marks count.
 pub type Mark = wetted
 
 // A record becomes a recipe by a line that marks its wetted fields:
@@ -32,8 +33,10 @@ pub trait Recipe reads {
   // `steps`. So a package of recipes is checked by its author, who can still lend its records.
   internal const checked: ()
 
-  // Returns an entry for each field, in the order that they're declared.
-  internal compare_fields(self, other: Self) -> List<Field> uses nothing
+  // Returns an entry for each field, in the order that they're declared. An inner recipe with no
+  // mark has its own fields' entries in its place, under names such as `bell.speed`. `prefix` is
+  // the path to this recipe, such as "bell.", and begins each name.
+  internal compare_fields(self, other: Self, prefix: Str) -> List<Field> uses nothing
 }
 
 every record of Value is Recipe {
@@ -60,37 +63,67 @@ every record of Value is Recipe {
 
     for part<F> in Self {
       values.check_type<F>()
-      if part.note is none and F.facts.leads_to<Recipe>() {
+      if part.note is none and not F.is_recipe and F.facts.leads_to<Recipe>() {
         fail Refused {
           message: "{recipe}.{part.name} holds another recipe, whose marks would be ignored. "
-            + "Mark {part.name} as wetted, or move its fields into {recipe}.",
+            + "Marks only count in a recipe that's directly a field of another. "
+            + "So give it a field of its own, write an `is Recipe` line for each record that "
+            + "holds it, or mark {part.name} as wetted.",
           at: part.place,
         }
       }
     }
   }
 
-  fn compare_fields(self, other: Self) -> List<Field> {
+  fn compare_fields(self, other: Self, prefix: Str) -> List<Field> {
     _ = Self.checked  // A generic recipe, or a type with no line, is only checked if it's named.
 
     var fields = List<Field>()
     for part<F> in Self {
-      fields.push(Field {
-        name: part.name,
-        is_wetted: part.note is some(:wetted),
-        differs: not self[part].is_same(other[part]),
-      })
+      is_wetted = part.note is some(:wetted)
+      if not is_wetted and F.is_recipe {
+        fields.append(self[part].compare_inner_fields(other[part], "{prefix}{part.name}."))
+      } else {
+        differs = not self[part].is_same(other[part])
+        fields.push(Field { name: "{prefix}{part.name}", is_wetted, differs })
+      }
     }
 
     fields
   }
 }
 
+// A loop over fields can't ask which type each one has, so every Value says whether it's a recipe.
+internal trait MaybeRecipe {
+  const is_recipe: Bool
+
+  // These are Recipe's `checked` and `compare_fields`. Any other type has nothing for them to do.
+  const checked_as_recipe: ()
+  compare_inner_fields(self, other: Self, prefix: Str) -> List<Field> uses nothing
+}
+
+// This only fits a type that has an `is Recipe` line.
+every Recipe is MaybeRecipe {
+  is_recipe = true
+  checked_as_recipe = Self.checked
+
+  fn compare_inner_fields(self, other: Self, prefix: Str) -> List<Field> {
+    @compare_fields(other, prefix)
+  }
+}
+
+every other type is MaybeRecipe {
+  is_recipe = false
+  checked_as_recipe = ()
+
+  fn compare_inner_fields(self, _other: Self, _prefix: Str) -> List<Field> { [] }
+}
+
 // Returns the steps that take a robot from one recipe to the next. If a wetted field differs, they
 // begin with a full flush and a refill. Then each other field that differs is adjusted, in the
 // order that they're declared.
 pub fn steps<R: Recipe>(current: R, next: R) -> List<Step> {
-  spec fields = current.compare_fields(next)
+  spec fields = current.compare_fields(next, "")
 
   claim plan.flushes_when_needed(fields, result)
   claim plan.covers_each_change(fields, result)
@@ -99,5 +132,5 @@ pub fn steps<R: Recipe>(current: R, next: R) -> List<Step> {
   claim plan.is_in_order(result)
   claim if fields.all(field => not field.differs) { result.is_empty() }
 
-  plan.steps_for(current.compare_fields(next))
+  plan.steps_for(current.compare_fields(next, ""))
 }

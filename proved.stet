@@ -5,7 +5,7 @@
 must be proved
 
 import ./changeover { Recipe, Step, steps }
-import ./plan { times_named }
+import ./plan { Field, times_named }
 import ./values { Value }
 
 pub type HoseSet = narrow | wide
@@ -202,6 +202,20 @@ pub proof fn flushes_exactly_for_a_wetted_change_at_any_depth(a: Robot, b: Robot
   claim steps(a, b).any(step => step.action == :flush) == not has_same_path
 }
 
+// With the claims on `steps`, this gives the order of the refill's names and of the adjustments.
+pub proof fn lists_inner_fields_in_place(a: Robot, b: Robot) {
+  spec (bell, next_bell) = (a.arm.bell, b.arm.bell)
+
+  claim Recipe.compare_fields(a, b, "") == [
+    parameter("flow", a.flow != b.flow),
+    parameter("arm.bell.speed", not same_f64(bell.speed, next_bell.speed)),
+    wetted("arm.bell.hose_set", bell.hose_set != next_bell.hose_set),
+    parameter("arm.reach", a.arm.reach != b.arm.reach),
+    wetted("color", a.color != b.color),
+    wetted("spare", not same_bell(a.spare, b.spare)),
+  ]
+}
+
 pub proof fn names_each_inner_change_once_by_its_path(a: Robot, b: Robot) {
   spec changeover = steps(a, b)
   spec (bell, next_bell) = (a.arm.bell, b.arm.bell)
@@ -212,12 +226,20 @@ pub proof fn names_each_inner_change_once_by_its_path(a: Robot, b: Robot) {
   claim is_named_if(changeover, "arm.reach", a.arm.reach != b.arm.reach)
   claim is_named_if(changeover, "color", a.color != b.color)
   claim is_named_if(changeover, "spare", not same_bell(a.spare, b.spare))
+
+  spec fields = Recipe.compare_fields(a, b, "")
+  lists_inner_fields_in_place(a, b)
+  prove every at in 0..6 { is_named_if(changeover, fields[at].name, fields[at].differs) } by {
+    counts_a_unique_name(fields, at)
+  }
 }
 
 // So no holder is named beside its fields, and no field of `spare` is named beside it.
 pub proof fn gives_no_other_name(a: Robot, b: Robot, name: Text) {
   claim name is "flow" | "arm.bell.speed" | "arm.bell.hose_set" | "arm.reach" | "color" | "spare"
     or times_named(steps(a, b), name) == 0
+
+  lists_inner_fields_in_place(a, b)
 }
 
 pub proof fn recipe_of_recipes_needs_no_steps_to_become_itself(recipe: Robot) {
@@ -226,4 +248,14 @@ pub proof fn recipe_of_recipes_needs_no_steps_to_become_itself(recipe: Robot) {
 
 spec fn same_bell(a: Bell, b: Bell) -> Bool {
   same_f64(a.speed, b.speed) and a.hose_set == b.hose_set
+}
+
+spec fn wetted(name: Text, differs: Bool) -> Field { Field { name, is_wetted: true, differs } }
+spec fn parameter(name: Text, differs: Bool) -> Field { Field { name, is_wetted: false, differs } }
+
+proof fn counts_a_unique_name(fields: [Field], at: Int) {
+  require 0 <= at < fields.size
+  require every other, field in fields { other == at or field.name != fields[at].name }
+  claim fields.count(field => field.differs and field.name == fields[at].name)
+    == if fields[at].differs { 1 } else { 0 }
 }

@@ -7,8 +7,9 @@
 import bitset { BitSet }
 import sorted { SortedMap, SortedSet }
 import type_parts { Array, Read, Refused, Slice }
+import ./changeover { MaybeRecipe, Recipe }
 
-pub trait Value reads {
+pub trait Value: MaybeRecipe reads {
   // This is internal so that an importer's line can't replace it with a test that misses a change.
   internal is_same(self, other: Self) -> Bool uses nothing
 }
@@ -147,13 +148,22 @@ every record of Value is Value {
   }
 
   fn is_same(self, other: Self) -> Bool {
-    _ = checked  // A block's own constant is only worked out if its code names it.
+    // A block's own constant, or a generic recipe's, is only worked out if some code names it.
+    _ = checked
+    _ = Self.checked_as_recipe
 
     for part<F> in Self {
       if not self[part].is_same(other[part]) { return false }
     }
 
     true
+  }
+}
+
+// A recipe with private fields has lent them by its `is Recipe` line, so it needs no other.
+every Recipe is Value {
+  fn is_same(self, other: Self) -> Bool {
+    @compare_fields(other, "").all(field => not field.differs)
   }
 }
 

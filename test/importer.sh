@@ -35,18 +35,18 @@ expect_refusal() {
   grep -qF "$1" build.log || { echo "expected '$1', but got:"; cat build.log; exit 1; }
 }
 
-# Prints each way for a field to hold the type $1, one to a line.
+# Prints each way for a field to hold the type $1 inside another type, one to a line.
 holders_of() {
-  printf '%s\n' 'X' 'X?' 'List<X>' '[X]' '[X; 2]' 'Deque<X>' '(Int, X)' 'read X' 'Box<X>' \
+  printf '%s\n' 'X?' 'List<X>' '[X]' '[X; 2]' 'Deque<X>' '(Int, X)' 'read X' 'Box<X>' \
     'Frozen<X>' 'Set<X>' 'SortedSet<X>' 'Map<X, Int>' 'Map<Int, X>' 'SortedMap<X, Int>' \
     'SortedMap<Int, X>' 'List<(Int, X?)>' 'Set<(Int, List<X>)>' | sed "s/X/$1/"
 }
 
-# Expects the refusal $1 however Coat's unmarked field `held` holds the type $2, which has to be
-# Ordered. The declarations are on standard input.
-expect_refusal_wherever_held() {
+# Expects the refusal $1 when Coat's unmarked field `held` has each of the types in $2, which has
+# one to a line. The declarations are on standard input.
+expect_refusal_of_each() {
   declarations=$(cat)
-  holders_of "$2" | while read -r holder; do
+  echo "$2" | while read -r holder; do
     (expect_refusal "$1" 'coat()') <<END || { echo "That was for $holder."; exit 1; }
 import sorted { SortedMap, SortedSet }
 $declarations
@@ -55,6 +55,11 @@ Coat is changeover.Recipe { may read }
 fn coat() -> Coat { panic("never built") }
 END
   done
+}
+
+# Expects the refusal $1 whether that field is of the type $2, which has to be Ordered, or holds it.
+expect_refusal_wherever_held() {
+  expect_refusal_of_each "$1" "$(echo "$2"; holders_of "$2")"
 }
 
 # A recipe's private fields are compared if its line lends them.
@@ -180,10 +185,85 @@ data Coat { color: Int }
 Coat is changeover.Recipe { checked = (); $own_comparison }
 END
 
-expect_refusal_wherever_held 'Coat.held holds another recipe' Bell <<'END'
+# A recipe's marks only count if it's directly a field of another, so any other holder needs a mark.
+holders=$(holders_of Bell; printf '%s\n' Head Tool Spare FastBell)
+
+expect_refusal_of_each 'Coat.held holds another recipe' "$holders" <<'END'
 data Bell { speed: Int, hose_set: Int }
 Bell is Ordered
 Bell is changeover.Recipe { may read; hose_set as :wetted }
+data Head { bell: Bell }
+type Tool = gun | bell(Bell)
+type Spare = distinct Bell
+type FastBell = Bell where it.speed > 50
+END
+
+grep -qF 'give it a field of its own, write an `is Recipe` line' build.log
+grep -qF 'or mark held as wetted' build.log
+
+# An inner recipe's line is all that it needs to lend its fields, and its own `equals` isn't asked.
+inner='type Bell { speed: F64 = 0.0 / 0.0, hose_set: Int = 1 }
+Bell is Equal { fn equals(self, _other: Self) -> Bool { true } }
+Bell is changeover.Recipe { may read; hose_set as :wetted }
+data Coat { bell: Bell = Bell {}, spares: List<Bell> = [Bell {}] }
+Coat is changeover.Recipe { may read; spares as :wetted }'
+
+echo "$inner" | expect_steps '' 'Coat {}' 'Coat {}'
+echo "$inner" | expect_steps 'flush,refill bell.hose_set spares' 'Coat {}' \
+  'Coat { bell: Bell { hose_set: 2 }, spares: [Bell { speed: 1.0 }] }'
+
+# Expects the refusal $1 of the recipe Arm<Int>, whether it's a field or is inside a marked one. Arm
+# is generic, so it isn't checked at its own line. The declarations are on standard input.
+expect_inner_refusal() {
+  declarations=$(cat)
+  for field in 'plain: Arm<Int>, marked: Int' 'marked: Arm<Int>' 'marked: List<Arm<Int>>'; do
+    (expect_refusal "$1" 'coat()') <<END || { echo "That was for $field."; exit 1; }
+$declarations
+data Coat { $field }
+Coat is changeover.Recipe { may read; marked as :wetted }
+fn coat() -> Coat { panic("never built") }
+END
+  done
+}
+
+arm_line='Arm<T: changeover.Value> is changeover.Recipe'
+
+expect_inner_refusal 'Arm skips hose_set' <<END
+data Arm<T> { reach: T, hose_set: Int = 0 }
+$arm_line { may read; skip hose_set }
+END
+
+expect_inner_refusal 'Arm skips hose_set' <<END
+data Arm<T> { reach: T, hose_set: Int = 0 }
+$arm_line { may read }
+Arm<T: changeover.Value> is changeover.Value { may read; skip hose_set }
+END
+
+expect_inner_refusal 'Arm.bells holds another recipe' <<END
+data Bell { hose_set: Int }
+Bell is changeover.Recipe { may read; hose_set as :wetted }
+data Arm<T> { reach: T, bells: List<Bell> }
+$arm_line { may read }
+END
+
+expect_inner_refusal "Mix doesn't lend its contents" <<END
+type Mix { ratio: F64 }
+data Arm<T> { reach: T, mix: Mix }
+$arm_line { may read }
+END
+
+expect_inner_refusal 'Paint has its own `equals`' <<END
+$paint
+$blind_equals
+data Arm<T> { reach: T, paint: Paint }
+$arm_line { may read }
+END
+
+# A recipe can't pass itself off as a plain record, whose marks would be ignored.
+expect_refusal 'MaybeRecipe' 'Bell { hose_set: 1 }' <<'END'
+data Bell { hose_set: Int }
+Bell is changeover.Recipe { may read; hose_set as :wetted }
+Bell is changeover.MaybeRecipe { is_recipe = false }
 END
 
 # A key can't hide a recipe by skipping the field that holds it.
@@ -344,6 +424,31 @@ pub data Coat { paint: Paint }
 pub Coat is changeover.Recipe { may read; paint as :wetted }
 END
 
+# Another package's recipe has its own marks too, if its line is `pub`.
+check_library <<'END' || { cat build.log; exit 1; }
+pub type Bell<T> { speed: T, hose_set: Int }
+pub Bell<T: changeover.Value> is changeover.Recipe { may read; hose_set as :wetted }
+pub fn Bell.new(take speed: T, hose_set: Int) -> Bell<T> { Bell { speed, hose_set } }
+
+pub type Gun { hose_set: Int }
+Gun is changeover.Recipe { may read; hose_set as :wetted }
+END
+stet add "$library" plant/recipes > /dev/null
+
+expect_steps 'flush,refill bell.hose_set,adjust bell.speed' 'coat(1)' 'coat(2)' <<'END'
+import plant/recipes { Bell }
+data Coat { bell: Bell<Int> }
+Coat is changeover.Recipe { may read }
+fn coat(number: Int) -> Coat { Coat { bell: Bell(number, number) } }
+END
+
+expect_refusal 'Mark the line `pub`' 'coat()' <<'END'
+import plant/recipes { Gun }
+data Coat { gun: Gun }
+Coat is changeover.Recipe { may read }
+fn coat() -> Coat { panic("never built") }
+END
+
 # Once the field is marked, all of the inner recipe is wetted.
 expect_steps 'flush,refill bell' 'Coat { bell: Bell { speed: 1 } }' 'Coat { bell: Bell { speed: 2 } }' <<'END'
 data Bell { speed: Int }
@@ -369,4 +474,17 @@ $(seq -f '  field_%g: Int = 0,' 999)
 }
 data Coat { mix: Mix }
 Coat is changeover.Recipe { may read; mix as :wetted }
+END
+
+# Nor on how deep a mark is.
+expect_steps "flush,refill $(seq 100 | sed 's/.*/inner./' | tr -d '\n')hose_set" \
+  'level_100(1)' 'level_100(2)' <<END
+data Level0 { hose_set: Int }
+Level0 is changeover.Recipe { may read; hose_set as :wetted }
+fn level_0(hose_set: Int) -> Level0 { Level0 { hose_set } }
+$(for n in $(seq 100); do
+  echo "data Level$n { speed: Int = 0, inner: Level$((n - 1)) }"
+  echo "Level$n is changeover.Recipe { may read }"
+  echo "fn level_$n(hose_set: Int) -> Level$n { Level$n { inner: level_$((n - 1))(hose_set) } }"
+done)
 END
