@@ -346,6 +346,10 @@ pub type Code { number: Int }
 Code is Ordered
 pub fn Code.new(number: Int) -> Code { Code { number } }
 
+pub type Slot<T> { item: T }
+Slot is Ordered
+pub fn Slot.new(take item: T) -> Slot<T> { Slot { item } }
+
 $paint
 $blind_equals
 END
@@ -367,6 +371,34 @@ import vendor/paints { Paint }
 data Coat { paint: Paint }
 Coat is changeover.Recipe { may read; paint as :wetted }
 fn coat() -> Coat { panic("never built") }
+END
+
+# One that takes a type could hold anything of the program's, and so could a stored function.
+slot_refusal="Slot is another package's closed record"
+function_refusal='A stored function'
+
+expect_refusal "$slot_refusal" 'Coat { slot: Slot(Bell { hose_set: 1 }) }' <<'END'
+import vendor/paints { Slot }
+data Bell { hose_set: Int }
+Bell is changeover.Recipe { may read; hose_set as :wetted }
+data Coat { slot: Slot<Bell> }
+Coat is changeover.Recipe { may read }
+END
+
+expect_refusal "$slot_refusal" 'Coat { slot: Slot(Paint {}) }' <<END
+import vendor/paints { Slot }
+$paint
+$blind_equals
+data Coat { slot: Slot<Paint> }
+Coat is changeover.Recipe { may read; slot as :wetted }
+END
+
+expect_refusal "$function_refusal" 'Coat { dose: dose_of(_, Paint {}) }' <<END
+$paint
+$blind_equals
+fn dose_of(area: Int, paint: Paint) -> Int { area * paint.tint }
+data Coat { dose: fn(Int) -> Int }
+Coat is changeover.Recipe { may read; dose as :wetted }
 END
 
 # Checks a package that declares the recipes on standard input, and never calls `steps` itself.
