@@ -42,8 +42,8 @@ holders_of() {
     'SortedMap<Int, X>' 'List<(Int, X?)>' 'Set<(Int, List<X>)>' | sed "s/X/$1/"
 }
 
-# Expects the refusal $1 when Coat's unmarked field `held` has each of the types in $2, which has
-# one to a line. The declarations are on standard input.
+# Expects the refusal $1 when Coat's field `held` has each of the types in $2, which has one to a
+# line. It's unmarked, unless $3 gives its mark. The declarations are on standard input.
 expect_refusal_of_each() {
   declarations=$(cat)
   echo "$2" | while read -r holder; do
@@ -51,7 +51,7 @@ expect_refusal_of_each() {
 import sorted { SortedMap, SortedSet }
 $declarations
 data Coat { held: $holder }
-Coat is changeover.Recipe { may read }
+Coat is changeover.Recipe { may read${3:+; held as $3} }
 fn coat() -> Coat { panic("never built") }
 END
   done
@@ -259,6 +259,11 @@ data Arm<T> { reach: T, paint: Paint }
 $arm_line { may read }
 END
 
+expect_inner_refusal 'A stored function' <<END
+data Arm<T> { reach: T, curve: fn(Int) -> Int }
+$arm_line { may read }
+END
+
 # A recipe can't pass itself off as a plain record, whose marks would be ignored.
 expect_refusal 'MaybeRecipe' 'Bell { hose_set: 1 }' <<'END'
 data Bell { hose_set: Int }
@@ -337,6 +342,7 @@ END
 head -n 1 package.stet > "$vendor/package.stet"
 cat > "$vendor/paints.stet" <<END
 pub module
+import shop/changeover
 
 pub type Mix { ratio: F64 }
 Mix is Equal
@@ -350,9 +356,34 @@ pub type Slot<T> { item: T }
 Slot is Ordered
 pub fn Slot.new(take item: T) -> Slot<T> { Slot { item } }
 
+pub type IntSlot = Slot<Int>
+pub type Preset = distinct Slot<Int>
+pub data Shelf { slot: Slot<Int> }
+pub type Ticket<T> { number: Int }
+Ticket is Equal
+pub type Ring<n, T> { items: [T; n] }
+Ring is Equal
+pub type Tray<T, n> { items: [T; n] }
+Tray is Equal
+pub type Bin<T = Int> { item: T }
+Bin is Equal
+pub type Vault<T> { item: T }
+pub type Bag<T> { item: T }
+Bag<T> is Equal { fn equals(self, _other: Self) -> Bool { true } }
+
+pub data Pair<T> { item: T }
+pub type Id<T> = distinct Int
+pub type Lent<T> { item: T }
+pub Lent<T: changeover.Value> is changeover.Value { may read }
+pub fn Lent.new(take item: T) -> Lent<T> { Lent { item } }
+pub type Digits<rows, columns> { number: Int }
+Digits is Equal
+pub fn digits(number: Int) -> Digits<2, 10> { Digits { number } }
+
 $paint
 $blind_equals
 END
+(cd "$vendor" && stet add "$package" shop/changeover > /dev/null)
 stet add "$vendor" vendor/paints > /dev/null
 
 coat='import vendor/paints { Code, Mix }
@@ -376,6 +407,7 @@ END
 # One that takes a type could hold anything of the program's, and so could a stored function.
 slot_refusal="Slot is another package's closed record"
 function_refusal='A stored function'
+way_out='Keep the values themselves in the recipe'
 
 expect_refusal "$slot_refusal" 'Coat { slot: Slot(Bell { hose_set: 1 }) }' <<'END'
 import vendor/paints { Slot }
@@ -400,6 +432,57 @@ fn dose_of(area: Int, paint: Paint) -> Int { area * paint.tint }
 data Coat { dose: fn(Int) -> Int }
 Coat is changeover.Recipe { may read; dose as :wetted }
 END
+
+# Both are refused whatever they hold, however they're held, and whether or not they're marked.
+for mark in '' :wetted; do
+  expect_refusal_of_each "$slot_refusal" "$(
+    holders_of 'Slot<Int>'
+    printf '%s\n' 'Slot<Int>' 'Slot<()>' 'Slot<[Int; 2]>' IntSlot Preset Shelf 'Pair<Slot<Int>>' \
+      'Lent<Slot<Int>>' Tool Arm
+  )" $mark <<'END'
+import vendor/paints { IntSlot, Lent, Pair, Preset, Shelf, Slot }
+type Tool = gun | changer(Slot<Int>)
+data Arm { slot: Slot<Int> }
+END
+
+  # A stored function can't be a key.
+  expect_refusal_of_each "$function_refusal" "$(
+    holders_of Curve | grep -v -e Set -e 'Map<Curve'
+    printf '%s\n' Curve 'fn()' 'fn(edit Text, Int) -> Bool fails Jam' Preset Tool Arm
+  )" $mark <<'END'
+type Curve = fn(Int) -> Int
+type Jam {}
+type Preset = distinct Curve
+type Tool = gun | ramp(Curve)
+data Arm { curve: Curve }
+END
+done
+
+# The message names the record and gives the way out, however the record takes its type, and
+# whether it has `==`, its own `equals` or neither.
+for closed in 'Slot<Int>' 'Ticket<Int>' 'Ring<2, Int>' 'Tray<Int, 2>' Bin 'Vault<Int>' 'Bag<Int>'; do
+  echo 'import vendor/paints' | expect_refusal_of_each "$way_out" "paints.$closed"
+  grep -F "$way_out" build.log | grep -qF "${closed%%<*}" || { cat build.log; exit 1; }
+done
+
+expect_refusal_of_each "$way_out" 'fn(Int) -> Int' < /dev/null
+
+# A holder whose contents can be read is still accepted, and so is a closed record that takes only
+# sizes, or nothing.
+coat='import time
+import vendor/paints { Code, Digits, Id, Lent, Pair }
+data Coat { code: Code, digits: Digits<2, 10>, id: Id<Text>, pair: Pair<F64>, lent: Lent<F64>,
+  sheet: Url, mixed_on: time.Date? = none }
+Coat is changeover.Recipe { may read; code as :wetted }
+fn coat(code: Int, number: Int, ratio: F64) -> Coat {
+  Coat { code: Code(code), digits: paints.digits(number), id: Id<Text>(number),
+    pair: Pair { item: ratio }, lent: Lent(ratio), sheet: "https://example.com/{number}" }
+}'
+
+echo "$coat" | expect_steps '' 'coat(1, 1, 0.0 / 0.0)' 'coat(1, 1, 0.0 / 0.0)'
+echo "$coat" | expect_steps 'flush,refill code' 'coat(1, 1, 1.0)' 'coat(2, 1, 1.0)'
+echo "$coat" | expect_steps 'adjust digits,adjust id,adjust pair,adjust lent,adjust sheet' \
+  'coat(1, 1, 1.0)' 'coat(1, 2, 2.0)'
 
 # Checks a package that declares the recipes on standard input, and never calls `steps` itself.
 check_library() {
@@ -454,6 +537,11 @@ $paint
 $blind_equals
 pub data Coat { paint: Paint }
 pub Coat is changeover.Recipe { may read; paint as :wetted }
+END
+
+expect_library_refusal "$function_refusal" <<'END'
+pub data Coat { curve: fn(Int) -> Int }
+pub Coat is changeover.Recipe { may read }
 END
 
 # Another package's recipe has its own marks too, if its line is `pub`.
