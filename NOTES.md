@@ -1,7 +1,6 @@
 # Notes
 
 ## Open questions
-- **Should a closed value be refused?** That's another package's record whose fields can't be read, or a stored function's arguments (README.md). What it holds can break rules 1, 2 and 5 unseen: a NaN counts as a change, a type with its own `equals` can hide one, and an inner recipe's marks are ignored. It's accepted for now, since SPEC.md asks for any record, and the importer has no way to lend it. Asking for Key in place of Equal in values.stet would end the first two, but would refuse every stored function, every Url, and every closed record that holds a float, a Map or a Set.
 - **Which step names a changed wetted field?** Both the flush and the refill are there because of it, but SPEC.md lets it appear in only one step. The refill names it, since that's where the new value goes in. The flush is of the whole path, and names no field.
 - **Is there a refill when only hardware changes, such as the hose set?** Yes. A flush leaves no paint in the path, so every flush is followed by a refill.
 - **Are the parameter changes one step or several?** There's one for each field, so that each can be timed.
@@ -16,6 +15,6 @@
 
 ## Other rules
 - A field differs if any part of it does. Floats have no tolerance, 0.0 is the same as -0.0, and a NaN is the same as a NaN.
-- A closed value is compared by `==`. So a NaN in it counts as a change, since calling it unchanged could miss a flush.
+- A NaN in a closed record that's accepted counts as a change, since calling it unchanged could miss a flush. The owner accepts that those are compared by `==`, though what they hold can break rules 1, 2 and 5 (README.md).
 - The order of a Map's or a Set's entries doesn't count.
 - A field of a refined or distinct type, a Box, a Frozen or a `read T` isn't itself a recipe, even if that's all it holds. So if it holds one, it needs a mark.

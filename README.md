@@ -60,11 +60,12 @@ Your program won't build if a recipe, or one inside it, could hide a change, whi
 - an `is Value` line gives its own `is_same`.
 - a record of yours inside it doesn't lend its fields. A `data` record needs no line, unless it skips a field for another library such as Json. Any other needs `Paint is Value { may read }`. A `foreign type` of yours can't be lent, so keep its name or number in the recipe.
 - another package's record inside it has its own `equals`. Map, Set, Deque, SortedMap, SortedSet and BitSet are accepted.
+- it holds a stored function, or another package's closed record (below) that takes a type, such as a `Slot<Bell>`. That's so whether or not the field is marked, and whatever they hold. Keep the values themselves in the recipe.
 - a field with no mark holds a recipe in some other way, such as in a list, an optional or a record that isn't a recipe. Its marks would be ignored there.
 
 A generic recipe is only checked where `steps` is called on it, or another recipe holds it. So if you publish one in a package, call `steps` on it in a test.
 
-**Another package's record is *closed*** if it has private or skipped fields that its package doesn't lend. So are the arguments of a stored function. They can only be compared with `==`, so:
+**Another package's record is *closed*** if it has private or skipped fields that its package doesn't lend. One that takes no type, such as a Url, a date or a vendor's color code, is accepted, and so is one that takes only sizes. That's a limit of this package, since it can only compare them with `==`:
 - a type in there that has its own `equals` isn't refused, and can hide a change.
 - a recipe in there isn't refused, and its marks are ignored.
 - a NaN in there counts as a change, even from a recipe to itself.
@@ -89,7 +90,7 @@ Reading a record's marks and finding which fields differ is proved for three rec
 The proofs are about calls that return, and rely on the claims of Stet's own library. To prove a rule for a recipe of your own, put a claim on your function that calls `steps`.
 
 ## What's only tested
-- Reading the marks, the order of the fields and finding the differences in other types of recipe, and so that such a recipe has no steps to itself. The known exceptions are all in closed values, above.
-- Comparing a recipe with private fields inside a marked field, a Box, a Frozen, a `read T`, a SortedMap, a SortedSet, a BitSet, a Decimal, an index, a closed value or a type that holds itself.
+- Reading the marks, the order of the fields and finding the differences in other types of recipe, and so that such a recipe has no steps to itself. The known exceptions are all in closed records, above.
+- Comparing a recipe with private fields inside a marked field, a Box, a Frozen, a `read T`, a SortedMap, a SortedSet, a BitSet, a Decimal, an index, a closed record or a type that holds itself.
 - The recipes that are refused. Those checks run as your program is built, and nothing is checked at run time.
 - How steps print.

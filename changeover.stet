@@ -12,8 +12,8 @@ import ./values
 pub type Step = plan.Step
 pub type Action = plan.Action
 
-// What a recipe's field can hold, which is anything that has `==`. Only a generic recipe has to
-// name this, as in `Coat<T: Value> is Recipe`.
+// What a recipe's field can hold, which is anything that has `==` and can't hide a change. Only a
+// generic recipe has to name this, as in `Coat<T: Value> is Recipe`.
 pub trait Value = values.Value
 
 // Marks a field that touches the paint path, with all that it holds. A field with no mark is a

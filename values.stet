@@ -12,6 +12,9 @@ import ./changeover { MaybeRecipe, Recipe }
 pub trait Value: MaybeRecipe reads {
   // This is internal so that an importer's line can't replace it with a test that misses a change.
   internal is_same(self, other: Self) -> Bool uses nothing
+
+  // This ends the compiler's own error for a type that has no `==`, such as some closed records.
+  else "It has to be Equal, or to lend its fields. Keep the values themselves in the recipe."
 }
 
 F64 is Value {
@@ -207,6 +210,23 @@ every other Whole is Value {
 
   fn refuse_hidden_contents() fails Refused {
     name = Self.facts.name
+    full_name = Self.facts.full_name
+    is_programs_own = full_name.starts_with("./")
+
+    // These two can hold any type of the program's, where it can be neither checked nor lent.
+    if full_name.starts_with("stored(") {
+      fail Refused {
+        message: "A stored function could hide a change in its arguments. "
+          + "Keep the values themselves in the recipe.",
+      }
+    }
+
+    if not is_programs_own and takes_a_type(full_name) {
+      fail Refused {
+        message: "{name} is another package's closed record, and its contents could hide a change. "
+          + "Keep the values themselves in the recipe.",
+      }
+    }
 
     // A bare `is Equal` compares every field, and doesn't count as a line here.
     if Self.facts.has_line<Equal>() {
@@ -217,8 +237,8 @@ every other Whole is Value {
     }
 
     // Nothing in a closed type can be checked, so it could hold a recipe, a NaN or a type with its
-    // own `equals`. Another package's is let through, since only that package could lend it.
-    is_programs_own = Self.facts.full_name.starts_with("./")
+    // own `equals`. Another package's that takes no type is let through, as a date is, since only
+    // that package could lend it.
     if is_programs_own and not Self.facts.has_line<SafeString>() {
       fail Refused {
         message: "{name} doesn't lend its contents, which could hide a change. "
@@ -231,6 +251,14 @@ every other Whole is Value {
     _ = checked
     self == other
   }
+}
+
+// A full name ends with its arguments, as in `vendor/paints.Ring<int,8>`. A number there is a size,
+// and anything else is a type.
+fn takes_a_type(full_name: Str) -> Bool {
+  (_, rest) = full_name.cut('<')
+  arguments = rest else return false
+  arguments.trim_suffix(">").split(',').any(argument => argument.to_int() is none)
 }
 
 // A block can't ask for a built-in trait, so this stands for Equal.

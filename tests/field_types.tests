@@ -275,18 +275,11 @@ type Label { text: Text }
 
 Label is SafeString
 
-fn flow_at(speed: Int, gain: Int) -> Int { speed * gain }
-
-data Curved { flow: fn(Int) -> Int }
-
-Curved is Recipe {}
-
-test "an index, a safe string and a stored function need no line" {
+test "an index and a safe string need no line" {
   (a, b) = (each(1, 2), each(1, 2))
   is_changed = a != b
 
   expect differs(Only { value: CanId(a) }, Only { value: CanId(b) }) == is_changed
   expect differs(Only { value: Label { text: "{a}" } }, Only { value: Label { text: "{b}" } })
     == is_changed
-  expect differs(Curved { flow: flow_at(_, a) }, Curved { flow: flow_at(_, b) }) == is_changed
 }
