@@ -1,10 +1,7 @@
 # Notes
 
 ## Open questions
-- **Which step names a changed wetted field?** Both the flush and the refill are there because of it, but SPEC.md lets it appear in only one step. The refill names it, since that's where the new value goes in. The flush is of the whole path, and names no field.
-- **Is there a refill when only hardware changes, such as the hose set?** Yes. A flush leaves no paint in the path, so every flush is followed by a refill.
-- **Are the parameter changes one step or several?** There's one for each field, so that each can be timed.
-- **Should a type's own `equals` be believed?** No. It may leave out a cache, but it may as well leave out a tint, and a missed flush costs more than a refused build. So a collection from another package that has one can't be a field, apart from those that README.md lists.
+None.
 
 ## Rules that must always hold
 1. The robot is flushed exactly when a wetted field differs, however deep in the recipes it's marked: old paint never meets new, and no solvent is wasted.
@@ -14,6 +11,10 @@
 5. Comparing a recipe with itself gives no steps.
 
 ## Other rules
+- The refill names the wetted fields that differ. The flush is of the whole path, and names no field.
+- Every flush is followed by a refill, even if only hardware such as the hose set changes.
+- Each parameter that differs has a step of its own, so that each can be timed.
+- A type's own `equals` is never believed, since it may leave out a tint. So a collection from another package that has one can't be a field, apart from those that README.md lists.
 - A field differs if any part of it does. Floats have no tolerance, 0.0 is the same as -0.0, and a NaN is the same as a NaN.
 - A NaN in a closed record that's accepted counts as a change, since calling it unchanged could miss a flush. The owner accepts that those are compared by `==`, though what they hold can break rules 1, 2 and 5 (README.md).
 - The order of a Map's or a Set's entries doesn't count.
