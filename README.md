@@ -55,7 +55,7 @@ Since `bell` has no mark, Bell's fields are compared in its place, each by its o
 An inner recipe needs no `is Value` line. If it has private fields and is held in another module, its line has to begin with `pub`, even where it's in a marked field.
 
 Your program won't build if a recipe, or one inside it, could hide a change, which is when:
-- it has no `is Recipe` line. If nothing in it is wetted, write a line with no marks.
+- it's given to `steps` and has no `is Recipe` line. If nothing in it is wetted, write a line with no marks.
 - its line says `skip` of a field, or the `is Value` line of a record inside it does.
 - an `is Value` line gives its own `is_same`.
 - a record of yours inside it doesn't lend its fields. A `data` record needs no line, unless it skips a field for another library such as Json. Any other needs `Paint is Value { may read }`. A `foreign type` of yours can't be lent, so keep its name or number in the recipe.
