@@ -1,7 +1,7 @@
 # Notes
 
 ## Open questions
-None.
+- Should a vendor's `data` record that skips a field, and has no `is Shown` line, be `(hidden)` on a sheet? It's closed, and Stet can print some such records by their parts. But a package can't tell which, and asking to print one that can't be would stop a recipe that builds today. So it's `(hidden)` until its vendor gives it that line.
 
 ## Rules that must always hold
 1. The robot is flushed exactly when a wetted field differs, however deep in the recipes it's marked: old paint never meets new, and no solvent is wasted.
@@ -9,6 +9,9 @@ None.
 3. The flush comes before the refill, and both come before any parameter change.
 4. A flushed robot is never left empty: a refill follows.
 5. Comparing a recipe with itself gives no steps.
+6. A sheet has exactly the changeover's steps, in their order. Each refill or adjustment has at least one change, and the flush has none.
+7. Everything that differs is in exactly one change, under its own field's step, and no unchanged place is listed.
+8. A change's old and new values never read alike, unless a closed value is what differs.
 
 ## Other rules
 - The refill names the wetted fields that differ. The flush is of the whole path, and names no field.
@@ -19,3 +22,11 @@ None.
 - A NaN in a closed record that's accepted counts as a change, since calling it unchanged could miss a flush. The owner accepts that those are compared by `==`, though what they hold can break rules 1, 2 and 5 (README.md).
 - The order of a Map's or a Set's entries doesn't count.
 - A field of a refined or distinct type, a Box, a Frozen or a `read T` isn't itself a recipe, even if that's all it holds. So if it holds one, it needs a mark.
+- On a sheet, an optional whose value would read as `none` is `some(none)`, and so on for `some(some(none))`, to keep rule 8.
+- A sheet's lines never break. So U+0085, U+2028 and U+2029 are escaped in a text, though JSON needn't, and any line break in what a closed value prints is escaped in the same way.
+- Stet's dates, times and durations are shown as they print and are never opened, even those whose fields are public. A Url can't be printed, so it's `(hidden)`.
+- A Decimal is shown with all of its places, and an index as its number. A Decimal's or a wrapper's own way of printing isn't used.
+- A key counts as an integer if it's an integer, an index or a wrapper of one. A Decimal or an optional doesn't.
+- Closed keys that read alike go in the order of their values or changes, so the order that they were put in never shows.
+- A variant's values are shown without their names. An empty record is `Idle {}`, and an empty set or map is `{}`.
+- A printed sheet has no line break after its last line.
