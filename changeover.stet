@@ -37,6 +37,9 @@ pub trait Recipe reads {
   // mark has its own fields' entries in its place, under names such as `bell.speed`. `prefix` is
   // the path to this recipe, such as "bell.", and begins each name.
   internal compare_fields(self, other: Self, prefix: Str) -> List<Field> uses nothing
+
+  // Returns each field as it's shown in a whole record, such as `flow: 200`.
+  internal field_texts(self) -> List<Text> uses nothing
 }
 
 every record of Value is Recipe {
@@ -90,6 +93,12 @@ every record of Value is Recipe {
     }
 
     fields
+  }
+
+  fn field_texts(self) -> List<Text> {
+    var texts = List<Text>()
+    for part<F> in Self { texts.push("{part.name}: {self[part].sheet_text()}") }
+    texts
   }
 }
 

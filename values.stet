@@ -1,17 +1,26 @@
-// Decides whether a field has the same value in two recipes.
+// Decides whether a field has the same value in two recipes, and shows its values for a sheet.
 //
-// That's `==`, except that a NaN is the same as a NaN. By `==`, a recipe that held one would differ
-// from itself. The NaN may be deep inside a field, beside something that really did change, so this
-// goes through the field's parts.
+// Being the same is `==`, except that a NaN is the same as a NaN. By `==`, a recipe that held one
+// would differ from itself. The NaN may be deep inside a field, beside something that really did
+// change, so this goes through the field's parts.
 
 import bitset { BitSet }
 import sorted { SortedMap, SortedSet }
-import type_parts { Array, Read, Refused, Slice }
+import time
+import type_parts { Array, Optional, Read, Refused, Slice }
 import ./changeover { MaybeRecipe, Recipe }
+import ./shown { Label, Printed }
 
 pub trait Value: MaybeRecipe reads {
   // This is internal so that an importer's line can't replace it with a test that misses a change.
   internal is_same(self, other: Self) -> Bool uses nothing
+
+  // The whole value as a sheet shows it. A type's own way of printing could leave out a part, so
+  // that's only used for a closed one.
+  internal sheet_text(self) -> Text uses nothing
+
+  // An integer's value, and 0 for any other type. See `Label`.
+  internal key_rank(self) -> i128 uses nothing { 0 }
 
   // This ends the compiler's own error for a type that has no `==`, such as some closed records.
   else "It has to be Equal, or to lend its fields. Keep the values themselves in the recipe."
@@ -24,6 +33,8 @@ F64 is Value {
 
     self == other or (@is_nan() and other.is_nan())
   }
+
+  fn sheet_text(self) -> Text { "{self}" }
 }
 
 F32 is Value {
@@ -32,18 +43,23 @@ F32 is Value {
 
     self == other or (@is_nan() and other.is_nan())
   }
+
+  fn sheet_text(self) -> Text { "{self}" }
 }
 
 List<T: Value> is Value {
   fn is_same(self, other: Self) -> Bool { are_same(self, other) }
+  fn sheet_text(self) -> Text { shown.list(@map(item => item.sheet_text())) }
 }
 
 Array<T: Value, n> is Value {
   fn is_same(self, other: Self) -> Bool { are_same(self, other) }
+  fn sheet_text(self) -> Text { shown.list(@map(item => item.sheet_text())) }
 }
 
 Slice<T: Value> is Value {
   fn is_same(self, other: Self) -> Bool { are_same(self, other) }
+  fn sheet_text(self) -> Text { shown.list(@map(item => item.sheet_text())) }
 }
 
 Deque<T: Value> is Value {
@@ -58,10 +74,25 @@ Deque<T: Value> is Value {
 
     true
   }
+
+  fn sheet_text(self) -> Text { shown.list(@map(item => item.sheet_text())) }
 }
 
 Read<T: Value> is Value {
   fn is_same(self, other: Self) -> Bool { T.is_same(self, other) }
+  fn sheet_text(self) -> Text { T.sheet_text(self) }
+  fn key_rank(self) -> i128 { T.key_rank(self) }
+}
+
+Optional<T: Value> is Value {
+  fn is_same(self, other: Self) -> Bool {
+    value = self else return other is none
+    other is some(its) and value.is_same(its)
+  }
+
+  fn sheet_text(self) -> Text {
+    if self is some(value) { shown.present(value.sheet_text()) } else { "none" }
+  }
 }
 
 // A key can't hold a float, so `==` is right for it. It has to be a Value all the same, and to pass
@@ -71,6 +102,8 @@ Set<K: Key + Value> is Value {
     check_type<K>()
     self == other
   }
+
+  fn sheet_text(self) -> Text { shown.set(@map(member => label(member))) }
 }
 
 Map<K: Key + Value, V: Value> is Value {
@@ -86,7 +119,13 @@ Map<K: Key + Value, V: Value> is Value {
     proof counts_keys(other, self)
     @size == other.size and @all((key, value) => other.get(key) is some(its) and value.is_same(its))
   }
+
+  fn sheet_text(self) -> Text {
+    shown.map(@map((key, value) => (label(key), value.sheet_text())))
+  }
 }
+
+fn label<K: Value>(key: K) -> Label { Label { rank: key.key_rank(), text: key.sheet_text() } }
 
 proof fn counts_keys<K: Key, V>(map: Map<K, V>, larger: Map<K, V>) {
   claim if every key, _ in map { larger.has(key) } {
@@ -105,6 +144,7 @@ proof fn counts_keys<K: Key, V>(map: Map<K, V>, larger: Map<K, V>) {
 // it only leaves out how the items are stored.
 BitSet is Value {
   fn is_same(self, other: Self) -> Bool { self == other }
+  fn sheet_text(self) -> Text { shown.set(@iter().map(member => label(member))) }
 }
 
 SortedSet<K: Key + Ordered + Value> is Value {
@@ -112,6 +152,8 @@ SortedSet<K: Key + Ordered + Value> is Value {
     check_type<K>()
     self == other
   }
+
+  fn sheet_text(self) -> Text { shown.set(@iter().map(member => label(member))) }
 }
 
 SortedMap<K: Key + Ordered + Value, V: Value> is Value {
@@ -119,6 +161,10 @@ SortedMap<K: Key + Ordered + Value, V: Value> is Value {
     check_type<K>()
     @size == other.size
       and @iter().all((key, value) => other.get(key) is some(its) and value.is_same(its))
+  }
+
+  fn sheet_text(self) -> Text {
+    shown.map(@iter().map((key, value) => (label(key), value.sheet_text())))
   }
 }
 
@@ -137,6 +183,20 @@ fn are_same<T: Value>(items: [T], others: [T]) -> Bool {
 // Stops the build if T, or a type inside it, is refused. A type is only checked where its `is_same`
 // is built, so this builds it and compares nothing.
 pub fn check_type<T: Value>() { _ = are_same<T>([], []) }
+
+// These have public fields, but a supervisor reads each as one value, like Stet's other times. So
+// this block has to come before the one for records.
+every Time is Value {
+  fn is_same(self, other: Self) -> Bool { self == other }
+  fn sheet_text(self) -> Text { "{self}" }
+}
+
+trait Time: Equal + Shown {}
+
+time.Date is Time
+time.YearMonth is Time
+time.TimeOfDay is Time
+time.NanoDuration is Time
 
 every record of Value is Value {
   // This is worked out for each record as the program is built, so a refusal stops the build.
@@ -161,6 +221,16 @@ every record of Value is Value {
 
     true
   }
+
+  fn sheet_text(self) -> Text {
+    var parts = List<Text>()
+    for part<F> in Self {
+      text = self[part].sheet_text()
+      parts.push(if Self.facts.is_tuple { text } else { "{part.name}: {text}" })
+    }
+
+    if Self.facts.is_tuple { shown.tuple(parts) } else { shown.record(Self.facts.name, parts) }
+  }
 }
 
 // A recipe with private fields has lent them by its `is Recipe` line, so it needs no other.
@@ -168,6 +238,8 @@ every Recipe is Value {
   fn is_same(self, other: Self) -> Bool {
     @compare_fields(other, "").all(field => not field.differs)
   }
+
+  fn sheet_text(self) -> Text { shown.record(Self.facts.name, @field_texts()) }
 }
 
 every variant of Value is Value {
@@ -183,6 +255,16 @@ every variant of Value is Value {
       }
     }
   }
+
+  fn sheet_text(self) -> Text {
+    match self {
+      for case(values) => {
+        var parts = List<Text>()
+        for part<F> in case { parts.push(values[part].sheet_text()) }
+        if parts.is_empty() { case.name } else { case.name + shown.tuple(parts) }
+      }
+    }
+  }
 }
 
 every wrapper of Value is Value {
@@ -193,15 +275,31 @@ every wrapper of Value is Value {
 
     true
   }
+
+  // A wrapper has just one part, which these stand for.
+  fn sheet_text(self) -> Text {
+    var text = ""
+    for part<F> in Self { text = self[part].sheet_text() }
+    text
+  }
+
+  fn key_rank(self) -> i128 {
+    var rank: i128 = 0
+    for part<F> in Self { rank = self[part].key_rank() }
+    rank
+  }
 }
 
 // A program declares these too, but each is just a number, with no fields to lend.
 every Decimal is Value {
   fn is_same(self, other: Self) -> Bool { self == other }
+  fn sheet_text(self) -> Text { shown.decimal(@units, Self.places) }
 }
 
 every Index is Value {
   fn is_same(self, other: Self) -> Bool { self == other }
+  fn sheet_text(self) -> Text { "{Int(self)}" }
+  fn key_rank(self) -> i128 { Int(self) }
 }
 
 // What's left has no parts to go through, such as an integer, a text or a type with private fields.
@@ -251,6 +349,9 @@ every other Whole is Value {
     _ = checked
     self == other
   }
+
+  fn sheet_text(self) -> Text { @printed() }
+  fn key_rank(self) -> i128 { @printed_rank() }
 }
 
 // A full name ends with its arguments, as in `vendor/paints.Ring<int,8>`. A number there is a size,
@@ -262,6 +363,6 @@ fn takes_a_type(full_name: Str) -> Bool {
 }
 
 // A block can't ask for a built-in trait, so this stands for Equal.
-pub trait Whole: Equal {}
+pub trait Whole: Equal + Printed {}
 
 every other type is Whole {}

@@ -131,15 +131,21 @@ data Coat { paint: Paint }
 Coat is changeover.Recipe { may read; paint as :wetted }
 END
 
-# No type can bring its own comparison, which could miss a change or make one up.
+# No type can bring its own comparison, which could miss a change or make one up, or its own text
+# for a sheet, either alone or together.
+own_test='fn is_same(self, _other: Self) -> Bool { true }'
+own_text='fn sheet_text(self) -> Text { "paint" }'
+
 for paint in 'data Paint { tint: Int }' 'type Paint = red | blue' 'type Paint = distinct Int'; do
-  expect_refusal 'This member is `internal`' 'coat()' <<END
-$paint
-Paint is changeover.Value { fn is_same(self, _other: Self) -> Bool { true } }
+  coat="$paint
 data Coat { paint: Paint }
 Coat is changeover.Recipe { may read; paint as :wetted }
-fn coat() -> Coat { panic("never built") }
-END
+fn coat() -> Coat { panic(\"never built\") }
+Paint is changeover.Value"
+
+  echo "$coat { $own_test }" | expect_refusal 'has nothing for `sheet_text`' 'coat()'
+  echo "$coat { $own_text }" | expect_refusal 'has nothing for `is_same`' 'coat()'
+  echo "$coat { $own_test; $own_text }" | expect_refusal 'This member is `internal`' 'coat()'
 done
 
 # Nor can it do that by way of `==`.
@@ -182,7 +188,11 @@ END
 
 expect_refusal 'This member is `internal`' 'Coat { color: 1 }' <<END
 data Coat { color: Int }
-Coat is changeover.Recipe { checked = (); $own_comparison }
+Coat is changeover.Recipe {
+  checked = ()
+  $own_comparison
+  fn field_texts(self) -> List<Text> { [] }
+}
 END
 
 # A recipe's marks only count if it's directly a field of another, so any other holder needs a mark.

@@ -1,0 +1,143 @@
+// The forms in which a sheet shows values. values.stet goes through a value's parts, and puts them
+// together with these.
+
+import json
+
+// How a value with no parts to go through is shown.
+pub trait Printed {
+  internal printed(self) -> Text uses nothing
+
+  // An integer's value, and 0 for any other type. See `Label`.
+  internal printed_rank(self) -> i128 uses nothing { 0 }
+}
+
+Text is Printed {
+  fn printed(self) -> Text { quoted(self) }
+}
+
+Str is Printed {
+  fn printed(self) -> Text { quoted(self) }
+}
+
+Literal is Printed {
+  fn printed(self) -> Text { quoted(self) }
+}
+
+Char is Printed {
+  fn printed(self) -> Text { quoted("{self}") }
+}
+
+every Integer is Printed {
+  fn printed(self) -> Text { "{@widened()}" }
+  fn printed_rank(self) -> i128 { @widened() }
+}
+
+// What's left is a Bool or a closed value.
+every Shown is Printed {
+  fn printed(self) -> Text { on_one_line("{self}") }
+}
+
+every other type is Printed {
+  fn printed(self) -> Text { "(hidden)" }
+}
+
+trait Integer { widened(self) -> i128 uses nothing }
+
+Int is Integer {
+  fn widened(self) -> i128 { self }
+}
+
+i8 is Integer {
+  fn widened(self) -> i128 { self }
+}
+
+i16 is Integer {
+  fn widened(self) -> i128 { self }
+}
+
+i32 is Integer {
+  fn widened(self) -> i128 { self }
+}
+
+i128 is Integer {
+  fn widened(self) -> i128 { self }
+}
+
+u8 is Integer {
+  fn widened(self) -> i128 { self }
+}
+
+u16 is Integer {
+  fn widened(self) -> i128 { self }
+}
+
+u32 is Integer {
+  fn widened(self) -> i128 { self }
+}
+
+u64 is Integer {
+  fn widened(self) -> i128 { self }
+}
+
+fn quoted(text: Str) -> Text { on_one_line(json.quote(text)) }
+
+// Escapes each of Unicode's line breaks in JSON's way. `json.quote` leaves the last three alone.
+fn on_one_line(text: Str) -> Text {
+  var line = ""
+  for char in text.chars {
+    match char {
+      '\n' => line.add(`\n`)
+      '\r' => line.add(`\r`)
+      '\u{c}' => line.add(`\f`)
+      '\u{b}' | '\u{85}' | '\u{2028}' | '\u{2029}' => line.add(`\u` + Int(char).hex(4))
+      else => line.push_char(char)
+    }
+  }
+
+  line
+}
+
+// This gives what a Decimal prints unless it has its own way of printing, which might round it.
+pub fn decimal(units: Int, places: Int) -> Text {
+  if places == 0 { return "{units}" }
+  sign = if units < 0 { "-" } else { "" }
+  digits = "{units}".trim_prefix("-").pad_start(places + 1, '0')
+  "{sign}{digits.first_bytes(digits.size - places)}.{digits.last_bytes(places)}"
+}
+
+// An optional that has a value reads as that value, unless it would then read as another does.
+// That's so for the `none` of an inner optional, and so in turn for `some(none)`.
+pub fn present(take value: Text) -> Text {
+  var inside = value[..]
+  while inside.strip_prefix("some(")?.strip_suffix(")") is some(rest) {
+    decreases inside.size
+
+    inside = rest
+  }
+
+  if inside == "none" { "some({value})" } else { value }
+}
+
+pub fn record(name: Str, fields: [Text]) -> Text {
+  if fields.is_empty() { "{name} \{}" } else { "{name} \{ {fields.join(", ")} }" }
+}
+
+pub fn tuple(parts: [Text]) -> Text { "({parts.join(", ")})" }
+pub fn list(items: [Text]) -> Text { "[{items.join(", ")}]" }
+
+// A key or a set's member as it's shown. Integers go in the order of their ranks. Every other type
+// has the rank 0, and so goes by its text.
+pub data Label { rank: i128, text: Text }
+
+Label is Ordered
+
+pub fn set(take members: List<Label>) -> Text {
+  members.sort()
+  "\{{members.map(member => member.text[..]).join(", ")}}"
+}
+
+// Closed keys may read alike. Their values then decide, so that the map's own order never shows.
+pub fn map(take entries: List<(Label, Text)>) -> Text {
+  entries.sort()
+  "\{{entries.map(((key, value)) => "{key.text}: {value}").join(", ")}}"
+}

@@ -1,0 +1,141 @@
+import json
+
+fn text_of<T: Value>(value: T) -> Text { value.sheet_text() }
+
+data Brush { flow: Int, air: Int }
+data Idle {}
+data Pair<T> { left: T, right: T }
+type Nozzle = narrow | mixed(F64, Text) | fan(width: Int)
+
+test "numbers and truth values are shown as they print, and never rounded" {
+  expect text_of(320.0) == "320"
+  expect text_of(0.1 + 0.2) == "0.30000000000000004"
+  expect text_of(F32(0.1)) == "0.1"
+  expect text_of((0.0 / 0.0, -F64.infinity(), -0.0)) == "(NaN, -Infinity, 0)"
+  expect text_of((u8(65), u64.max_value(), i8(-1), true)) == "(65, 18446744073709551615, -1, true)"
+}
+
+test "a text or a character is quoted as in JSON" {
+  literal: Literal = "red"
+
+  expect text_of("red \n") == `"red \n"`
+  expect text_of(Text("a \"b\" \\ é\t\u{1}")) == `"a \"b\" \\ é\t\u0001"`
+  expect text_of((literal, Char('"'), Char('\n'))) == `("red", "\"", "\n")`
+  expect text_of("\u{b}\u{85}\u{2028}\u{2029}") == `"\u000b\u0085\u2028\u2029"`
+}
+
+test "a shown text is on one line, and reads back" (text: Text) {
+  expect json.try_decode<Text>(text_of(text)) == text
+  expect text_of(text)
+    .char_list()
+    .all(char => char >= ' ' and char is not '\u{85}' | '\u{2028}' | '\u{2029}')
+}
+
+test "records, tuples, lists and variants have the usual forms" {
+  expect text_of(Brush { flow: 200, air: 300 }) == `Brush { flow: 200, air: 300 }`
+  expect text_of(Pair { left: Idle {}, right: Idle {} }) == `Pair { left: Idle {}, right: Idle {} }`
+  expect text_of((3, 0.5, ())) == "(3, 0.5, ())"
+  expect text_of(([1, 2], [1, 2].list(), [1, 2][..], Deque.of([1, 2]), List<u8>()))
+    == "([1, 2], [1, 2], [1, 2], [1, 2], [])"
+  expect text_of([Nozzle.narrow, :mixed(0.5, "H1"), :fan(width: 3)])
+    == `[narrow, mixed(0.5, "H1"), fan(3)]`
+}
+
+test "an optional is none or its value, and nested ones never read alike" {
+  values: List<Int???> = [none, some(none), some(some(none)), some(some(some(1)))]
+  expect text_of(values) == "[none, some(none), some(some(none)), 1]"
+}
+
+type Volts = distinct F64
+type Valve = distinct Int
+type Percent = Int where 0 <= it <= 100
+type Liters = Decimal(2)
+type Drops = Decimal(0)
+type Share = Decimal(18)
+type Rack { cans: List<Text> }
+type CanId = index of Rack.cans
+
+test "a wrapper is what it holds" {
+  percent: Percent = 5
+  expect text_of((Volts(1.5), percent, Box.of(Text("a")), Frozen.of(2), CanId(3)))
+    == `(1.5, 5, "a", 2, 3)`
+}
+
+test "a decimal is shown as it prints" (liters: Liters, drops: Drops, share: Share) {
+  expect text_of((liters, drops, share)) == "({liters}, {drops}, {share})"
+}
+
+expect text_of(Liters.units(-5)) == "-0.05"
+expect text_of(Share.units(Int.min_value())) == "-9.223372036854775808"
+
+data Paint { code: Text, tint: Int }
+type Finish = gloss(Int)
+type Bar = distinct F64
+type Kilos = Decimal(3)
+type Low = Kilos where it < 10
+
+Paint is Shown {
+  fn text(self) -> Text { @code }
+}
+
+Finish is Shown {
+  fn text(self) -> Text { "gloss" }
+}
+
+Bar is Shown {
+  fn text(self) -> Text { F64(self).to_fixed(0) }
+}
+
+Kilos is Shown {
+  fn text(self) -> Text { "some kilos" }
+}
+
+test "a type's own way of printing isn't used" {
+  low: Low = 2.5
+
+  expect text_of(Paint { code: "R1", tint: 3 }) == `Paint { code: "R1", tint: 3 }`
+  expect text_of((Finish.gloss(3), Bar(1.25), Kilos.units(1), low))
+    == "(gloss(3), 1.25, 0.001, 2.500)"
+}
+
+test "integer keys and members rise, whatever their type" {
+  expect text_of(Set.of([10, -2, 9, -10])) == `{-10, -2, 9, 10}`
+  expect text_of(Set<u64>.of([u64.max_value(), 9])) == `{9, 18446744073709551615}`
+  expect text_of(Map<Valve, Bool>.of_pairs([(Valve(10), true), (Valve(9), false)]))
+    == `{9: false, 10: true}`
+
+  for text in [
+    text_of(Set<u8>.of([10, 9])),
+    text_of(Set<u16>.of([10, 9])),
+    text_of(Set<u32>.of([10, 9])),
+    text_of(Set<i8>.of([10, 9])),
+    text_of(Set<i16>.of([10, 9])),
+    text_of(Set<i32>.of([10, 9])),
+    text_of(Set<i128>.of([10, 9])),
+    text_of(Set<Percent>.of([10, 9])),
+    text_of(Set.of([Box.of(10), Box.of(9)])),
+    text_of(Set.of([CanId(10), CanId(9)])),
+    text_of(SortedSet.of([10, 9])),
+    text_of(BitSet.of([10, 9])),
+  ] {
+    expect text == `{9, 10}`
+  }
+}
+
+test "other keys and members go by the bytes of their shown text" {
+  var by_name = SortedMap<Text, Int>.new()
+  for at, name in ["a", "a b", "B"] { _ = by_name.put(name, at) }
+
+  expect text_of(by_name) == `{"B": 2, "a b": 1, "a": 0}`
+  expect text_of(Set.of(["9", "10"])) == `{"10", "9"}`
+  expect text_of(SortedSet.of([(9, 0), (10, 0)])) == `{(10, 0), (9, 0)}`
+  expect text_of((Set<Int>(), Map<Int, Int>())) == `({}, {})`
+}
+
+test "dates, times and durations are shown as they print" {
+  expect text_of(time.Date { year: 2027, month: 1, day: 7 }) == "2027-01-07"
+  expect text_of(time.YearMonth { year: 2027, month: 1 }) == "2027-01"
+  expect text_of(time.TimeOfDay { hour: 6, minute: 0, second: 0, ms: 5 }) == "06:00:00.005"
+  expect text_of((1500ms, time.NanoDuration { ns: 1 })) == "(1.5s, 1ns)"
+  expect text_of(Moment.epoch() + 1us) == "1970-01-01T00:00:00.000001Z"
+}
