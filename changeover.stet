@@ -7,6 +7,7 @@ must be proved
 
 import type_parts { Refused }
 import ./plan { Field }
+import ./sheets { FieldChanges }
 import ./values
 
 pub type Step = plan.Step
@@ -37,6 +38,10 @@ pub trait Recipe reads {
   // mark has its own fields' entries in its place, under names such as `bell.speed`. `prefix` is
   // the path to this recipe, such as "bell.", and begins each name.
   internal compare_fields(self, other: Self, prefix: Str) -> List<Field> uses nothing
+
+  // Returns the changes in each field that `compare_fields` lists. It's a pass of its own, so that
+  // plain steps don't pay for it.
+  internal changes_by_field(self, other: Self, prefix: Str) -> List<FieldChanges> uses nothing
 
   // Returns each field as it's shown in a whole record, such as `flow: 200`.
   internal field_texts(self) -> List<Text> uses nothing
@@ -95,6 +100,21 @@ every record of Value is Recipe {
     fields
   }
 
+  fn changes_by_field(self, other: Self, prefix: Str) -> List<FieldChanges> {
+    var fields = List<FieldChanges>()
+    for part<F> in Self {
+      name = "{prefix}{part.name}"
+      if part.note is none and F.is_recipe {
+        fields.append(self[part].changes_by_inner_field(other[part], "{name}."))
+      } else {
+        changes = self[part].sheet_changes(other[part], name)
+        fields.push(FieldChanges { name, changes })
+      }
+    }
+
+    fields
+  }
+
   fn field_texts(self) -> List<Text> {
     var texts = List<Text>()
     for part<F> in Self { texts.push("{part.name}: {self[part].sheet_text()}") }
@@ -106,9 +126,11 @@ every record of Value is Recipe {
 internal trait MaybeRecipe {
   const is_recipe: Bool
 
-  // These are Recipe's `checked` and `compare_fields`. Any other type has nothing for them to do.
+  // These are Recipe's `checked`, `compare_fields` and `changes_by_field`. Any other type has
+  // nothing for them to do.
   const checked_as_recipe: ()
   compare_inner_fields(self, other: Self, prefix: Str) -> List<Field> uses nothing
+  changes_by_inner_field(self, other: Self, prefix: Str) -> List<FieldChanges> uses nothing
 }
 
 // This only fits a type that has an `is Recipe` line.
@@ -119,6 +141,10 @@ every Recipe is MaybeRecipe {
   fn compare_inner_fields(self, other: Self, prefix: Str) -> List<Field> {
     @compare_fields(other, prefix)
   }
+
+  fn changes_by_inner_field(self, other: Self, prefix: Str) -> List<FieldChanges> {
+    @changes_by_field(other, prefix)
+  }
 }
 
 every other type is MaybeRecipe {
@@ -126,6 +152,7 @@ every other type is MaybeRecipe {
   checked_as_recipe = ()
 
   fn compare_inner_fields(self, _other: Self, _prefix: Str) -> List<Field> { [] }
+  fn changes_by_inner_field(self, _other: Self, _prefix: Str) -> List<FieldChanges> { [] }
 }
 
 // Returns the steps that take a robot from one recipe to the next. If a wetted field differs, they

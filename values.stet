@@ -1,4 +1,4 @@
-// Decides whether a field has the same value in two recipes, and shows its values for a sheet.
+// Decides whether a field has the same value in two recipes, and finds its changes for a sheet.
 //
 // Being the same is `==`, except that a NaN is the same as a NaN. By `==`, a recipe that held one
 // would differ from itself. The NaN may be deep inside a field, beside something that really did
@@ -9,6 +9,7 @@ import sorted { SortedMap, SortedSet }
 import time
 import type_parts { Array, Optional, Read, Refused, Slice }
 import ./changeover { MaybeRecipe, Recipe }
+import ./sheets { Change }
 import ./shown { Label, Printed }
 
 pub trait Value: MaybeRecipe reads {
@@ -22,8 +23,31 @@ pub trait Value: MaybeRecipe reads {
   // An integer's value, and 0 for any other type. See `Label`.
   internal key_rank(self) -> i128 uses nothing { 0 }
 
+  // The changes from this value to `other`, at `place` or inside it. A type that doesn't give this
+  // is one value, and isn't opened.
+  internal sheet_changes(self, other: Self, place: Str) -> List<Change> uses nothing {
+    whole_change(self, other, place)
+  }
+
   // This ends the compiler's own error for a type that has no `==`, such as some closed records.
   else "It has to be Equal, or to lend its fields. Keep the values themselves in the recipe."
+}
+
+fn whole_change<T: Value>(current: T, next: T, place: Str) -> List<Change> {
+  if current.is_same(next) { return [] }
+  [Change { place, old_value: current.sheet_text(), new_value: next.sheet_text() }]
+}
+
+const absent = "(absent)"
+
+// The changes at a position or a key, which either recipe may lack.
+fn entry_changes<T: Value>(current: read T?, next: read T?, place: Str) -> List<Change> {
+  match (current, next) {
+    (some(value), some(its)) => T.sheet_changes(value, its, place)
+    (some(value), none) => [Change { place, old_value: T.sheet_text(value), new_value: absent }]
+    (none, some(its)) => [Change { place, old_value: absent, new_value: T.sheet_text(its) }]
+    (none, none) => []
+  }
 }
 
 F64 is Value {
@@ -50,16 +74,28 @@ F32 is Value {
 List<T: Value> is Value {
   fn is_same(self, other: Self) -> Bool { are_same(self, other) }
   fn sheet_text(self) -> Text { shown.list(@map(item => item.sheet_text())) }
+
+  fn sheet_changes(self, other: Self, place: Str) -> List<Change> {
+    item_changes(self, other, place)
+  }
 }
 
 Array<T: Value, n> is Value {
   fn is_same(self, other: Self) -> Bool { are_same(self, other) }
   fn sheet_text(self) -> Text { shown.list(@map(item => item.sheet_text())) }
+
+  fn sheet_changes(self, other: Self, place: Str) -> List<Change> {
+    item_changes(self, other, place)
+  }
 }
 
 Slice<T: Value> is Value {
   fn is_same(self, other: Self) -> Bool { are_same(self, other) }
   fn sheet_text(self) -> Text { shown.list(@map(item => item.sheet_text())) }
+
+  fn sheet_changes(self, other: Self, place: Str) -> List<Change> {
+    item_changes(self, other, place)
+  }
 }
 
 Deque<T: Value> is Value {
@@ -76,12 +112,25 @@ Deque<T: Value> is Value {
   }
 
   fn sheet_text(self) -> Text { shown.list(@map(item => item.sheet_text())) }
+
+  fn sheet_changes(self, other: Self, place: Str) -> List<Change> {
+    var changes = List<Change>()
+    for at in 0..max(@size, other.size) {
+      changes.append(entry_changes<T>(@get(at), other.get(at), "{place}[{at}]"))
+    }
+
+    changes
+  }
 }
 
 Read<T: Value> is Value {
   fn is_same(self, other: Self) -> Bool { T.is_same(self, other) }
   fn sheet_text(self) -> Text { T.sheet_text(self) }
   fn key_rank(self) -> i128 { T.key_rank(self) }
+
+  fn sheet_changes(self, other: Self, place: Str) -> List<Change> {
+    T.sheet_changes(self, other, place)
+  }
 }
 
 Optional<T: Value> is Value {
@@ -92,6 +141,11 @@ Optional<T: Value> is Value {
 
   fn sheet_text(self) -> Text {
     if self is some(value) { shown.present(value.sheet_text()) } else { "none" }
+  }
+
+  fn sheet_changes(self, other: Self, place: Str) -> List<Change> {
+    if self is some(value) and other is some(its) { return value.sheet_changes(its, place) }
+    whole_change(self, other, place)
   }
 }
 
@@ -123,9 +177,38 @@ Map<K: Key + Value, V: Value> is Value {
   fn sheet_text(self) -> Text {
     shown.map(@map((key, value) => (label(key), value.sheet_text())))
   }
+
+  fn sheet_changes(self, other: Self, place: Str) -> List<Change> {
+    var found = @map((key, value) => key_changes<K, V>(key, value, other.get(key), place))
+    for key, its in other {
+      if not @has(key) { found.push(key_changes<K, V>(key, none, its, place)) }
+    }
+
+    in_key_order(found)
+  }
 }
 
 fn label<K: Value>(key: K) -> Label { Label { rank: key.key_rank(), text: key.sheet_text() } }
+
+type KeyChanges = (Label, List<Change>)
+
+fn key_changes<K: Value, V: Value>(
+  key: K,
+  current: read V?,
+  next: read V?,
+  map: Str,
+) -> KeyChanges {
+  name = label(key)
+  changes = entry_changes<V>(current, next, "{map}[{name.text}]")
+  (name, changes)
+}
+
+// Closed keys may read alike. Their changes then decide, so that the map's own order never shows.
+fn in_key_order(take found: List<KeyChanges>) -> List<Change> {
+  found.retain(((_, changes)) => not changes.is_empty())
+  found.sort()
+  found.flat_map(((_, changes)) => changes)
+}
 
 proof fn counts_keys<K: Key, V>(map: Map<K, V>, larger: Map<K, V>) {
   claim if every key, _ in map { larger.has(key) } {
@@ -166,6 +249,15 @@ SortedMap<K: Key + Ordered + Value, V: Value> is Value {
   fn sheet_text(self) -> Text {
     shown.map(@iter().map((key, value) => (label(key), value.sheet_text())))
   }
+
+  fn sheet_changes(self, other: Self, place: Str) -> List<Change> {
+    var found = @iter().map((key, value) => key_changes<K, V>(key, value, other.get(key), place))
+    for (key, its) in other.pairs() {
+      if not @has(key) { found.push(key_changes<K, V>(key, none, its, place)) }
+    }
+
+    in_key_order(found)
+  }
 }
 
 fn are_same<T: Value>(items: [T], others: [T]) -> Bool {
@@ -178,6 +270,16 @@ fn are_same<T: Value>(items: [T], others: [T]) -> Bool {
   }
 
   true
+}
+
+// Items are paired by position even after an insertion, as the robot calls a brush by its number.
+fn item_changes<T: Value>(items: [T], others: [T], place: Str) -> List<Change> {
+  var changes = List<Change>()
+  for at in 0..max(items.size, others.size) {
+    changes.append(entry_changes<T>(items.get(at), others.get(at), "{place}[{at}]"))
+  }
+
+  changes
 }
 
 // Stops the build if T, or a type inside it, is refused. A type is only checked where its `is_same`
@@ -231,6 +333,17 @@ every record of Value is Value {
 
     if Self.facts.is_tuple { shown.tuple(parts) } else { shown.record(Self.facts.name, parts) }
   }
+
+  fn sheet_changes(self, other: Self, place: Str) -> List<Change> {
+    if Self.facts.is_tuple { return whole_change(self, other, place) }
+
+    var changes = List<Change>()
+    for part<F> in Self {
+      changes.append(self[part].sheet_changes(other[part], "{place}.{part.name}"))
+    }
+
+    changes
+  }
 }
 
 // A recipe with private fields has lent them by its `is Recipe` line, so it needs no other.
@@ -240,6 +353,10 @@ every Recipe is Value {
   }
 
   fn sheet_text(self) -> Text { shown.record(Self.facts.name, @field_texts()) }
+
+  fn sheet_changes(self, other: Self, place: Str) -> List<Change> {
+    @changes_by_field(other, "{place}.").flat_map(field => field.changes)
+  }
 }
 
 every variant of Value is Value {
@@ -287,6 +404,12 @@ every wrapper of Value is Value {
     var rank: i128 = 0
     for part<F> in Self { rank = self[part].key_rank() }
     rank
+  }
+
+  fn sheet_changes(self, other: Self, place: Str) -> List<Change> {
+    var changes = List<Change>()
+    for part<F> in Self { changes = self[part].sheet_changes(other[part], place) }
+    changes
   }
 }
 

@@ -139,3 +139,91 @@ test "dates, times and durations are shown as they print" {
   expect text_of((1500ms, time.NanoDuration { ns: 1 })) == "(1.5s, 1ns)"
   expect text_of(Moment.epoch() + 1us) == "1970-01-01T00:00:00.000001Z"
 }
+
+fn changes_of<T: Value>(current: T, next: T) -> List<Text> {
+  current.sheet_changes(next, "x").map(change => "{change}")
+}
+
+const nan = 0.0 / 0.0
+
+test "a record is opened by field, in declared order" {
+  current = Pair { left: Brush { flow: 1, air: 2 }, right: Brush { flow: 3, air: 4 } }
+  next = Pair { left: Brush { flow: 5, air: 6 }, right: Brush { flow: 3, air: 7 } }
+
+  expect changes_of(current, next)
+    == ["x.left.flow: 1 -> 5", "x.left.air: 2 -> 6", "x.right.air: 4 -> 7"]
+}
+
+test "a list, a slice, a deque or an array is opened by position" {
+  (short, long) = ([nan, 1.0].list(), [nan, 2.0, 1.0].list())
+  expected: List<Text> = ["x[1]: 1 -> 2", "x[2]: (absent) -> 1"]
+
+  var queue = Deque.of([1.0])
+  queue.push_front(nan)
+
+  expect changes_of(short, long) == expected
+  expect changes_of(short[..], long[..]) == expected
+  expect changes_of(queue, Deque.of(long)) == expected
+  expect changes_of(Deque.of(long), queue) == ["x[1]: 2 -> 1", "x[2]: 1 -> (absent)"]
+  expect changes_of([[0, 0], [0, 0]], [[0, 0], [1, 0]]) == ["x[1][0]: 0 -> 1"]
+}
+
+fn sorted_map(entries: [(Int, F64)]) -> SortedMap<Int, F64> {
+  var map = SortedMap<Int, F64>.new()
+  for (key, value) in entries { _ = map.put(key, value) }
+  map
+}
+
+test "a map is opened by key, in the keys' order" {
+  current = [(10, 1.0), (7, nan), (-1, 1.0)]
+  next = [(7, nan), (10, 2.0), (9, 3.0)]
+  expected: List<Text> = ["x[-1]: 1 -> (absent)", "x[9]: (absent) -> 3", "x[10]: 1 -> 2"]
+
+  expect changes_of(Map.of_pairs(current), Map.of_pairs(next)) == expected
+  expect changes_of(sorted_map(current), sorted_map(next)) == expected
+  expect changes_of(Map<Text, Int>(), Map<Text, Int>.of_pairs([("a", 1), ("a b", 2)]))
+    == [`x["a b"]: (absent) -> 2`, `x["a"]: (absent) -> 1`]
+}
+
+type Spare = distinct Brush
+type Fine = Brush where it.flow < 10
+data Held { brush: read Brush }
+
+test "an optional with both values, or a wrapper, adds nothing to the place" {
+  (a, b) = (Brush { flow: 1, air: 2 }, Brush { flow: 1, air: 3 })
+  expected: List<Text> = ["x.air: 2 -> 3"]
+
+  expect changes_of<Brush??>(some(some(a)), some(some(b))) == expected
+  expect changes_of(Box.of(a), Box.of(b)) == expected
+  expect changes_of(Frozen.of(a), Frozen.of(b)) == expected
+  expect changes_of(Spare(a), Spare(b)) == expected
+  expect changes_of<Fine>(a, b) == expected
+  expect changes_of(Held { brush: a }, Held { brush: b }) == ["x.brush.air: 2 -> 3"]
+}
+
+test "a missing value, an inner one and a missing position are told apart" {
+  expect changes_of<Int??>(none, some(none)) == ["x: none -> some(none)"]
+  expect changes_of<Int??>(some(none), some(some(1))) == ["x: none -> 1"]
+  expect changes_of<List<Int?>>([], [none]) == ["x[0]: (absent) -> none"]
+}
+
+test "a tuple, a set, a variant or a date is one value" {
+  date = time.Date { year: 2027, month: 1, day: 7 }
+
+  expect changes_of((1, [2]), (1, [3])) == ["x: (1, [2]) -> (1, [3])"]
+  expect changes_of(Set.of([1, 2]), Set.of([3, 1])) == [`x: {1, 2} -> {1, 3}`]
+  expect changes_of(Nozzle.fan(1), Nozzle.fan(2)) == ["x: fan(1) -> fan(2)"]
+  expect changes_of(date, time.Date { ..date, day: 8 }) == ["x: 2027-01-07 -> 2027-01-08"]
+}
+
+data Stage { flow: Int, next: Stage? }
+
+test "a type that holds itself is opened all the way down" {
+  var current = Stage { flow: 1, next: none }, next = Stage { flow: 2, next: none }
+  for _ in 0..200 {
+    current = Stage { flow: 0, next: current }
+    next = Stage { flow: 0, next }
+  }
+
+  expect changes_of(current, next) == ["x{".next".repeat(200)}.flow: 1 -> 2"]
+}

@@ -191,6 +191,7 @@ data Coat { color: Int }
 Coat is changeover.Recipe {
   checked = ()
   $own_comparison
+  fn changes_by_field(self, _other: Self) -> List<Int> { [] }
   fn field_texts(self) -> List<Text> { [] }
 }
 END
