@@ -1,5 +1,5 @@
 // Compares two robot paint recipes field by field, and lists the steps that take a robot from one
-// to the other.
+// to the other. A sheet adds what each step changes, from what to what.
 
 pub module
 
@@ -12,6 +12,9 @@ import ./values
 
 pub type Step = plan.Step
 pub type Action = plan.Action
+pub type Sheet = sheets.Sheet
+pub type SheetStep = sheets.SheetStep
+pub type Change = sheets.Change
 
 // What a recipe's field can hold, which is anything that has `==` and can't hide a change. Only a
 // generic recipe has to name this, as in `Coat<T: Value> is Recipe`.
@@ -169,4 +172,10 @@ pub fn steps<R: Recipe>(current: R, next: R) -> List<Step> {
   claim if fields.all(field => not field.differs) { result.is_empty() }
 
   plan.steps_for(current.compare_fields(next, ""))
+}
+
+// Returns the same steps for a supervisor to review, each with the places that it changes and their
+// old and new values. It shows private fields too, if their line lends them.
+pub fn sheet<R: Recipe>(current: R, next: R) -> Sheet {
+  sheets.sheet_for(steps(current, next), current.changes_by_field(next, ""))
 }
