@@ -12,26 +12,39 @@ head -n 1 "$package/package.stet" > package.stet
 mkdir src
 stet add "$package" shop/changeover > /dev/null
 
-# Builds a program that prints the steps from $1 to $2, with the declarations on standard input.
+# Builds a program whose main is $1, with the declarations on standard input.
 build() {
-  {
-    echo 'import shop/changeover'
-    cat
-    echo "fn main() { for step in changeover.steps($1, $2) {"
-    echo '  Console.print("{step.action} {step.fields.join(" ")}".trim())'
-    echo '} }'
-  } > src/main.stet
+  { echo 'import shop/changeover'; cat; printf 'fn main() {\n%s\n}\n' "$1"; } > src/main.stet
   stet build src/main.stet --dev -o program > build.log 2>&1
 }
 
+# Expects the steps $1 from $2 to $3. Any recipe that has steps has to have a sheet of them too.
 expect_steps() {
-  build "$2" "$3" || { cat build.log; exit 1; }
-  steps=$(./program | paste -s -d , -)
+  build "  steps = changeover.steps($2, $3)
+  sheet = changeover.sheet($2, $3)"'
+  if sheet.steps.map(entry => entry.step) != steps { panic("the sheet has other steps") }
+  if sheet.steps.any(entry => entry.changes.is_empty() != (entry.step.action == :flush)) {
+    panic("a step has the wrong changes")
+  }
+  for step in steps { Console.print("{step.action} {step.fields.join(" ")}".trim()) }' \
+    || { cat build.log; exit 1; }
+  ./program > output
+  steps=$(paste -s -d , output)
   [ "$steps" = "$1" ] || { echo "expected the steps '$1', but got '$steps'"; exit 1; }
 }
 
+expect_sheet() {
+  build "  Console.print(\"{changeover.sheet($2, $3)}\")" || { cat build.log; exit 1; }
+  sheet=$(./program)
+  [ "$sheet" = "$1" ] || { printf 'expected the sheet\n%s\nbut got\n%s\n' "$1" "$sheet"; exit 1; }
+}
+
+# Expects the refusal $1 of the recipe $2, where it's given to `steps` or to the function $3.
 expect_refusal() {
-  if build "$2" "$2"; then echo "expected '$1', but the program was built"; exit 1; fi
+  if build "  _ = changeover.${3:-steps}($2, $2)"; then
+    echo "expected '$1', but the program was built"
+    exit 1
+  fi
   grep -qF "$1" build.log || { echo "expected '$1', but got:"; cat build.log; exit 1; }
 }
 
@@ -77,6 +90,10 @@ Coat is changeover.Recipe { may read; mix as :wetted }
 END
 
 expect_refusal "Coat doesn't say which of its fields are wetted" 'Coat { color: 1 }' <<'END'
+data Coat { color: Int }
+END
+
+expect_refusal "Coat doesn't say which of its fields are wetted" 'Coat { color: 1 }' sheet <<'END'
 data Coat { color: Int }
 END
 
@@ -353,6 +370,7 @@ END
 head -n 1 package.stet > "$vendor/package.stet"
 cat > "$vendor/paints.stet" <<END
 pub module
+import json { Json }
 import shop/changeover
 
 pub type Mix { ratio: F64 }
@@ -390,6 +408,19 @@ pub fn Lent.new(take item: T) -> Lent<T> { Lent { item } }
 pub type Digits<rows, columns> { number: Int }
 Digits is Equal
 pub fn digits(number: Int) -> Digits<2, 10> { Digits { number } }
+
+pub type Ral { number: Int, batch: Int }
+Ral is Equal
+Ral is Shown { fn text(self) -> Text { "RAL {@number}" } }
+pub fn Ral.new(number: Int, batch: Int = 0) -> Ral { Ral { number, batch } }
+
+pub type Note { words: Text }
+Note is Equal
+Note is Shown { fn text(self) -> Text { @words } }
+pub fn Note.new(words: Str) -> Note { Note { words } }
+
+pub data Lot { number: Int, cache: Int = 0 }
+Lot is Json { skip cache }
 
 $paint
 $blind_equals
@@ -494,6 +525,79 @@ echo "$coat" | expect_steps '' 'coat(1, 1, 0.0 / 0.0)' 'coat(1, 1, 0.0 / 0.0)'
 echo "$coat" | expect_steps 'flush,refill code' 'coat(1, 1, 1.0)' 'coat(2, 1, 1.0)'
 echo "$coat" | expect_steps 'adjust digits,adjust id,adjust pair,adjust lent,adjust sheet' \
   'coat(1, 1, 1.0)' 'coat(1, 2, 2.0)'
+
+# On a sheet, a closed value is shown as it prints, or is hidden if it can't be printed.
+expect_sheet 'full flush
+refill: code
+  code: RAL 9010 -> RAL 3020
+adjust: key
+  key: (hidden) -> (hidden)' 'Coat { code: Ral(9010), key: Code(1) }' \
+  'Coat { code: Ral(3020), key: Code(2) }' <<'END'
+import vendor/paints { Code, Ral }
+data Coat { code: Ral, key: Code }
+Coat is changeover.Recipe { may read; code as :wetted }
+END
+
+# It's listed whenever it differs, even if it reads alike, and it never breaks a line.
+expect_sheet 'adjust: code
+  code: RAL 9010 -> RAL 9010
+adjust: pair
+  pair: (RAL 1, (hidden)) -> (RAL 2, (hidden))
+adjust: note
+  note: stir\r\n1 -> stir\r\n2
+adjust: remark
+  remark: none -> some(none)
+adjust: link
+  link: (hidden) -> (hidden)
+adjust: lot
+  lot: (hidden) -> (hidden)' 'coat(1)' 'coat(2)' <<'END'
+import vendor/paints { Code, Lot, Note, Ral }
+data Coat { code: Ral, same: Ral, pair: (Ral, Code), note: Note, remark: Note?, link: Url, lot: Lot }
+Coat is changeover.Recipe { may read }
+fn coat(n: Int) -> Coat {
+  Coat { code: Ral(9010, n), same: Ral(1), pair: (Ral(n), Code(0)), note: Note("stir\r\n{n}"),
+    remark: if n == 2 { Note("none") } else { none }, link: "https://example.com/{n}",
+    lot: Lot { number: n } }
+}
+END
+
+# Closed keys that read alike are each listed, and the order that they were put in doesn't show.
+for order in '[1, 2]' '[2, 1]'; do
+  expect_sheet 'adjust: doses
+  doses[(hidden)]: 1 -> 10
+  doses[(hidden)]: 2 -> 20
+adjust: whole
+  whole: (1, {(hidden): 1, (hidden): 2}) -> (10, {(hidden): 10, (hidden): 20})' 'coat(1)' 'coat(10)' <<END
+import vendor/paints { Code }
+data Coat { doses: Map<Code, Int>, whole: (Int, Map<Code, Int>) }
+Coat is changeover.Recipe { may read }
+fn coat(scale: Int) -> Coat {
+  doses = Map.of($order, n => (Code(n), n * scale))
+  Coat { doses, whole: (scale, doses) }
+}
+END
+done
+
+# Lent private fields are shown like any other, whether a Value's line or a Recipe's lends them.
+expect_sheet 'full flush
+refill: bell.hose_set, spares
+  bell.hose_set: 1 -> 2
+  spares[0].lent.item: "1" -> "2"
+  spares[0].hose_set: 1 -> 2
+  spares[1]: (absent) -> Bell { lent: Lent { item: "2" }, hose_set: 2 }
+adjust: bell.lent
+  bell.lent.item: "1" -> "2"' 'coat(1)' 'coat(2)' <<'END'
+import vendor/paints { Lent }
+type Bell { lent: Lent<Text>, hose_set: Int }
+Bell is Shown { fn text(self) -> Text { "a bell" } }
+Bell is changeover.Recipe { may read; hose_set as :wetted }
+type Coat { bell: Bell, spares: List<Bell> }
+Coat is changeover.Recipe { may read; spares as :wetted }
+fn coat(n: Int) -> Coat {
+  bell = Bell { lent: Lent("{n}"), hose_set: n }
+  Coat { bell, spares: List.filled(n, bell) }
+}
+END
 
 # Checks a package that declares the recipes on standard input, and never calls `steps` itself.
 check_library() {
