@@ -1,4 +1,4 @@
-// Lists and times the changeovers in one robot's shift.
+// Prints a sheet for each changeover in one robot's shift, and times it.
 import changeover { Action, Recipe }
 
 type HoseSet = narrow | wide
@@ -18,9 +18,9 @@ table seconds_for(action: Action) -> Int {
 }
 
 fn print_changeover(title: Str, current: Basecoat, next: Basecoat) {
-  steps = changeover.steps(current, next)
-  Console.print("{title} ({steps.sum(step => seconds_for(step.action))} s)")
-  for at, step in steps { Console.print("  {at + 1}. {step}") }
+  sheet = changeover.sheet(current, next)
+  Console.print("{title} ({sheet.steps.sum(entry => seconds_for(entry.step.action))} s)")
+  if not sheet.steps.is_empty() { Console.print("{sheet}\n") }
 }
 
 fn main() {
