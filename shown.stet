@@ -97,8 +97,10 @@ fn on_one_line(text: Str) -> Text {
   line
 }
 
+pub type Places = Int where 0 <= it <= 18
+
 // This gives what a Decimal prints unless it has its own way of printing, which might round it.
-pub fn decimal(units: Int, places: Int) -> Text {
+pub fn decimal(units: Int, places: Places) -> Text {
   if places == 0 { return "{units}" }
   sign = if units < 0 { "-" } else { "" }
   digits = "{units}".trim_prefix("-").pad_start(places + 1, '0')

@@ -227,7 +227,7 @@ proof fn counts_keys<K: Key, V>(map: Map<K, V>, larger: Map<K, V>) {
 // it only leaves out how the items are stored.
 BitSet is Value {
   fn is_same(self, other: Self) -> Bool { self == other }
-  fn sheet_text(self) -> Text { shown.set(@iter().map(member => label(member))) }
+  fn sheet_text(self) -> Text { shown.set(@list().map(member => label(member))) }
 }
 
 SortedSet<K: Key + Ordered + Value> is Value {
@@ -252,9 +252,9 @@ SortedMap<K: Key + Ordered + Value, V: Value> is Value {
 
   fn sheet_changes(self, other: Self, place: Str) -> List<Change> {
     var found = @iter().map((key, value) => key_changes<K, V>(key, value, other.get(key), place))
-    for (key, its) in other.pairs() {
-      if not @has(key) { found.push(key_changes<K, V>(key, none, its, place)) }
-    }
+    found.append(other.iter().filter_map((key, its) => {
+      if @has(key) { none } else { key_changes<K, V>(key, none, its, place) }
+    }))
 
     in_key_order(found)
   }

@@ -205,6 +205,7 @@ test "a missing value, an inner one and a missing position are told apart" {
   expect changes_of<Int??>(none, some(none)) == ["x: none -> some(none)"]
   expect changes_of<Int??>(some(none), some(some(1))) == ["x: none -> 1"]
   expect changes_of<List<Int?>>([], [none]) == ["x[0]: (absent) -> none"]
+  expect changes_of<Map<Int, Int?>>(Map.of_pairs([(1, none)]), Map()) == ["x[1]: none -> (absent)"]
 }
 
 test "a tuple, a set, a variant or a date is one value" {
