@@ -1,11 +1,12 @@
-// The claims on `steps` take the comparison of fields as it's given. These laws cover that part
-// too, for a typical recipe and for one with nested fields, by speaking of their fields directly.
-// Users can't import this file.
+// The claims on `steps` and `sheet` take the comparison of fields as it's given. These laws cover
+// that part too, for a typical recipe and for one with nested fields, by speaking of their fields
+// directly. Users can't import this file.
 
 must be proved
 
-import ./changeover { Recipe, Step, steps }
+import ./changeover { Recipe, Sheet, Step, sheet, steps }
 import ./plan { Field, times_named }
+import ./sheets { Change }
 import ./values { Value }
 
 pub type HoseSet = narrow | wide
@@ -258,4 +259,69 @@ proof fn counts_a_unique_name(fields: [Field], at: Int) {
   require every other, field in fields { other == at or field.name != fields[at].name }
   claim fields.count(field => field.differs and field.name == fields[at].name)
     == if fields[at].differs { 1 } else { 0 }
+}
+
+pub proof fn explains_each_step(a: Basecoat, b: Basecoat) {
+  claim if sheet(a, b) returns reviewed { explains_steps(reviewed, steps(a, b)) }
+}
+
+pub proof fn explains_each_nested_step(a: Topcoat, b: Topcoat) {
+  claim if sheet(a, b) returns reviewed { explains_steps(reviewed, steps(a, b)) }
+}
+
+pub proof fn explains_each_inner_step(a: Robot, b: Robot) {
+  claim if sheet(a, b) returns reviewed { explains_steps(reviewed, steps(a, b)) }
+}
+
+// The harm to rule out: a supervisor signs for a step that shows nothing, or never sees one.
+spec fn explains_steps(reviewed: Sheet, changeover: [Step]) -> Bool {
+  reviewed.steps.size == changeover.size and every at, entry in reviewed.steps {
+    entry.step == changeover[at] and entry.changes.is_empty() == (entry.step.action == :flush)
+  }
+}
+
+// With the claims on `sheet`, this says which changes each step has.
+pub proof fn finds_each_change_once_at_its_place(a: Robot, b: Robot) {
+  spec found = Recipe.changes_by_field(a, b, "")
+  spec (bell, next_bell) = (a.arm.bell, b.arm.bell)
+
+  claim found.size == 6
+  claim found[0].changes == change_if(a.flow != b.flow, "flow", a.flow, b.flow)
+  claim found[1].changes == change_if(
+    not same_f64(bell.speed, next_bell.speed),
+    "arm.bell.speed",
+    bell.speed,
+    next_bell.speed,
+  )
+  claim found[2].changes == change_if(
+    bell.hose_set != next_bell.hose_set,
+    "arm.bell.hose_set",
+    bell.hose_set,
+    next_bell.hose_set,
+  )
+  claim found[3].changes
+    == change_if(a.arm.reach != b.arm.reach, "arm.reach", a.arm.reach, b.arm.reach)
+  claim found[4].changes == change_if(a.color != b.color, "color", a.color, b.color)
+  claim found[5].changes
+    == change_if(
+      not same_f64(a.spare.speed, b.spare.speed),
+      "spare.speed",
+      a.spare.speed,
+      b.spare.speed,
+    )
+      + change_if(
+        a.spare.hose_set != b.spare.hose_set,
+        "spare.hose_set",
+        a.spare.hose_set,
+        b.spare.hose_set,
+      )
+}
+
+// This takes `sheet_text` as it's given.
+fn change_if<T: Value>(differs: Bool, place: Str, a: T, b: T) -> List<Change> {
+  if differs {
+    [Change { place, old_value: a.sheet_text(), new_value: b.sheet_text() }]
+  } else {
+    []
+  }
 }

@@ -26,6 +26,8 @@ pub trait Value: MaybeRecipe reads {
   // The changes from this value to `other`, at `place` or inside it. A type that doesn't give this
   // is one value, and isn't opened.
   internal sheet_changes(self, other: Self, place: Str) -> List<Change> uses nothing {
+    claim result.is_empty() == @is_same(other)
+
     whole_change(self, other, place)
   }
 
@@ -116,6 +118,8 @@ Deque<T: Value> is Value {
   fn sheet_changes(self, other: Self, place: Str) -> List<Change> {
     var changes = List<Change>()
     for at in 0..max(@size, other.size) {
+      invariant changes.is_empty() == begin_the_same(@items(), other.items(), at)
+
       changes.append(entry_changes<T>(@get(at), other.get(at), "{place}[{at}]"))
     }
 
@@ -180,9 +184,9 @@ Map<K: Key + Value, V: Value> is Value {
 
   fn sheet_changes(self, other: Self, place: Str) -> List<Change> {
     var found = @map((key, value) => key_changes<K, V>(key, value, other.get(key), place))
-    for key, its in other {
-      if not @has(key) { found.push(key_changes<K, V>(key, none, its, place)) }
-    }
+    found.append(other.filter_map((key, its) => {
+      if @has(key) { none } else { key_changes<K, V>(key, none, its, place) }
+    }))
 
     in_key_order(found)
   }
@@ -198,6 +202,12 @@ fn key_changes<K: Value, V: Value>(
   next: read V?,
   map: Str,
 ) -> KeyChanges {
+  claim result.1.is_empty() == match (current, next) {
+    (some(value), some(its)) => V.is_same(value, its)
+    (none, none) => true
+    else => false
+  }
+
   name = label(key)
   changes = entry_changes<V>(current, next, "{map}[{name.text}]")
   (name, changes)
@@ -205,6 +215,8 @@ fn key_changes<K: Value, V: Value>(
 
 // Closed keys may read alike. Their changes then decide, so that the map's own order never shows.
 fn in_key_order(take found: List<KeyChanges>) -> List<Change> {
+  claim result.is_empty() == every entry in old found { entry.1.is_empty() }
+
   found.retain(((_, changes)) => not changes.is_empty())
   found.sort()
   found.flat_map(((_, changes)) => changes)
@@ -256,7 +268,11 @@ SortedMap<K: Key + Ordered + Value, V: Value> is Value {
       if @has(key) { none } else { key_changes<K, V>(key, none, its, place) }
     }))
 
-    in_key_order(found)
+    // The library only claims anything of a SortedMap that's known to be valid, which a recipe
+    // needn't say. So here the claim on `sheet_changes` is checked on every call.
+    changes = in_key_order(found)
+    if changes.is_empty() != @is_same(other) { panic("a SortedMap's changes don't match its step") }
+    changes
   }
 }
 
@@ -274,12 +290,22 @@ fn are_same<T: Value>(items: [T], others: [T]) -> Bool {
 
 // Items are paired by position even after an insertion, as the robot calls a brush by its number.
 fn item_changes<T: Value>(items: [T], others: [T], place: Str) -> List<Change> {
+  claim result.is_empty() == are_same(items, others)
+
   var changes = List<Change>()
   for at in 0..max(items.size, others.size) {
+    invariant changes.is_empty() == begin_the_same(items, others, at)
+
     changes.append(entry_changes<T>(items.get(at), others.get(at), "{place}[{at}]"))
   }
 
   changes
+}
+
+spec fn begin_the_same<T: Value>(items: [T], others: [T], size: Int) -> Bool {
+  size <= items.size
+    and size <= others.size
+    and every at in 0..size { items[at].is_same(others[at]) }
 }
 
 // Stops the build if T, or a type inside it, is refused. A type is only checked where its `is_same`
