@@ -45,7 +45,6 @@ pub trait Recipe reads {
   // Returns the changes in each field that `compare_fields` lists. It's a pass of its own, so that
   // plain steps don't pay for it.
   internal changes_by_field(self, other: Self, prefix: Str) -> List<FieldChanges> uses nothing
-    claim sheets.explains(result, @compare_fields(other, prefix))
 
   // Returns each field as it's shown in a whole record, such as `flow: 200`.
   internal field_texts(self) -> List<Text> uses nothing
@@ -178,14 +177,17 @@ pub fn steps<R: Recipe>(current: R, next: R) -> List<Step> {
 // Returns the same steps for a supervisor to review, each with the places that it changes and their
 // old and new values. It shows private fields too, if their line lends them.
 pub fn sheet<R: Recipe>(current: R, next: R) -> Sheet {
+  spec fields = current.compare_fields(next, "")
   spec found = current.changes_by_field(next, "")
 
   claim result.steps.map(entry => entry.step) == steps(current, next)
   claim sheets.lists_changes_by_step(found, result)
-  claim every entry in result.steps { entry.changes.is_empty() == (entry.step.action == :flush) }
+  claim if sheets.explains(found, fields) {
+    every entry in result.steps { entry.changes.is_empty() == (entry.step.action == :flush) }
+  }
 
   plain = steps(current, next)
   reviewed = sheets.sheet_for(plain, current.changes_by_field(next, ""))
-  proof sheets.leaves_no_step_empty(current.compare_fields(next, ""), plain, found, reviewed)
+  proof sheets.leaves_no_step_empty(fields, plain, found, reviewed)
   reviewed
 }

@@ -267,6 +267,22 @@ pub proof fn explains_each_step(a: Basecoat, b: Basecoat) {
 
 pub proof fn explains_each_nested_step(a: Topcoat, b: Topcoat) {
   claim if sheet(a, b) returns reviewed { explains_steps(reviewed, steps(a, b)) }
+
+  finds_changes_in_just_the_fields_that_differ(a, b)
+}
+
+pub proof fn finds_changes_in_just_the_fields_that_differ(a: Topcoat, b: Topcoat) {
+  claim if Recipe.changes_by_field(a, b, "") returns found {
+    sheets.explains(found, Recipe.compare_fields(a, b, ""))
+  }
+
+  opens_every_tint(a.tints, b.tints)
+}
+
+proof fn opens_every_tint(a: List<Pigment>, b: List<Pigment>) {
+  claim if Value.sheet_changes(a, b, "tints") returns changes {
+    changes.is_empty() == Value.is_same(a, b)
+  }
 }
 
 pub proof fn explains_each_inner_step(a: Robot, b: Robot) {

@@ -81,10 +81,13 @@ pub proof fn leaves_no_step_empty(
   require plan.names_the_right_fields(fields, steps), plan.adjusts_in_field_order(fields, steps)
   require plan.flushes_when_needed(fields, steps), plan.is_in_order(steps)
   require plan.covers_each_change(fields, steps)
-  require explains(found, fields), lists_changes_by_step(found, sheet)
+  require lists_changes_by_step(found, sheet)
   require sheet.steps.map(entry => entry.step) == steps
-  claim every entry in sheet.steps { entry.changes.is_empty() == (entry.step.action == :flush) }
+  claim if explains(found, fields) {
+    every entry in sheet.steps { entry.changes.is_empty() == (entry.step.action == :flush) }
+  }
 
+  if not explains(found, fields) { return }
   prove every at, entry in sheet.steps {
     entry.changes.is_empty() == (entry.step.action == :flush)
   } by {

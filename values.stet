@@ -24,10 +24,9 @@ pub trait Value: MaybeRecipe reads {
   internal key_rank(self) -> i128 uses nothing { 0 }
 
   // The changes from this value to `other`, at `place` or inside it. A type that doesn't give this
-  // is one value, and isn't opened.
+  // is one value, and isn't opened. No member can have a claim, since each importer's release would
+  // then have to prove it for its own types.
   internal sheet_changes(self, other: Self, place: Str) -> List<Change> uses nothing {
-    claim result.is_empty() == @is_same(other)
-
     whole_change(self, other, place)
   }
 
@@ -116,9 +115,17 @@ Deque<T: Value> is Value {
   fn sheet_text(self) -> Text { shown.list(@map(item => item.sheet_text())) }
 
   fn sheet_changes(self, other: Self, place: Str) -> List<Change> {
+    claim result.is_empty()
+      == (@size == other.size and every at in 0..@size {
+        @items()[at].sheet_changes(other.items()[at], "{place}[{at}]").is_empty()
+      })
+
     var changes = List<Change>()
     for at in 0..max(@size, other.size) {
-      invariant changes.is_empty() == begin_the_same(@items(), other.items(), at)
+      invariant changes.is_empty()
+        == (at <= min(@size, other.size) and every done in 0..at {
+          @items()[done].sheet_changes(other.items()[done], "{place}[{done}]").is_empty()
+        })
 
       changes.append(entry_changes<T>(@get(at), other.get(at), "{place}[{at}]"))
     }
@@ -183,6 +190,13 @@ Map<K: Key + Value, V: Value> is Value {
   }
 
   fn sheet_changes(self, other: Self, place: Str) -> List<Change> {
+    claim result.is_empty() == every key: K {
+      @has(key) == other.has(key)
+        and if @has(key) {
+          self[key].sheet_changes(other[key], "{place}[{key.sheet_text()}]").is_empty()
+        }
+    }
+
     var found = @map((key, value) => key_changes<K, V>(key, value, other.get(key), place))
     found.append(other.filter_map((key, its) => {
       if @has(key) { none } else { key_changes<K, V>(key, none, its, place) }
@@ -202,12 +216,6 @@ fn key_changes<K: Value, V: Value>(
   next: read V?,
   map: Str,
 ) -> KeyChanges {
-  claim result.1.is_empty() == match (current, next) {
-    (some(value), some(its)) => V.is_same(value, its)
-    (none, none) => true
-    else => false
-  }
-
   name = label(key)
   changes = entry_changes<V>(current, next, "{map}[{name.text}]")
   (name, changes)
@@ -268,11 +276,7 @@ SortedMap<K: Key + Ordered + Value, V: Value> is Value {
       if @has(key) { none } else { key_changes<K, V>(key, none, its, place) }
     }))
 
-    // The library only claims anything of a SortedMap that's known to be valid, which a recipe
-    // needn't say. So here the claim on `sheet_changes` is checked on every call.
-    changes = in_key_order(found)
-    if changes.is_empty() != @is_same(other) { panic("a SortedMap's changes don't match its step") }
-    changes
+    in_key_order(found)
   }
 }
 
@@ -290,22 +294,29 @@ fn are_same<T: Value>(items: [T], others: [T]) -> Bool {
 
 // Items are paired by position even after an insertion, as the robot calls a brush by its number.
 fn item_changes<T: Value>(items: [T], others: [T], place: Str) -> List<Change> {
-  claim result.is_empty() == are_same(items, others)
+  claim result.is_empty()
+    == (items.size == others.size
+      and every at, item in items { item.sheet_changes(others[at], "{place}[{at}]").is_empty() })
+
+  claim every at in 0..min(items.size, others.size) {
+    items[at].sheet_changes(others[at], "{place}[{at}]") returns _
+  }
 
   var changes = List<Change>()
   for at in 0..max(items.size, others.size) {
-    invariant changes.is_empty() == begin_the_same(items, others, at)
+    invariant changes.is_empty()
+      == (at <= min(items.size, others.size) and every done in 0..at {
+        items[done].sheet_changes(others[done], "{place}[{done}]").is_empty()
+      })
+
+    invariant every done in 0..min(at, min(items.size, others.size)) {
+      items[done].sheet_changes(others[done], "{place}[{done}]") returns _
+    }
 
     changes.append(entry_changes<T>(items.get(at), others.get(at), "{place}[{at}]"))
   }
 
   changes
-}
-
-spec fn begin_the_same<T: Value>(items: [T], others: [T], size: Int) -> Bool {
-  size <= items.size
-    and size <= others.size
-    and every at in 0..size { items[at].is_same(others[at]) }
 }
 
 // Stops the build if T, or a type inside it, is refused. A type is only checked where its `is_same`

@@ -599,6 +599,15 @@ fn coat(n: Int) -> Coat {
 }
 END
 
+# A program that asks for a sheet is left nothing to prove, even if its recipe holds itself.
+expect_sheet 'full flush
+refill: next
+  next.flow: 1 -> 2' 'Stage { next: Stage { flow: 1 } }' 'Stage { next: Stage { flow: 2 } }' <<'END'
+type Stage { flow: Int = 0, next: Stage? = none }
+Stage is changeover.Recipe { may read; next as :wetted }
+END
+stet release > build.log 2>&1 || { cat build.log; exit 1; }
+
 # Checks a package that declares the recipes on standard input, and never calls `steps` itself.
 check_library() {
   { printf 'pub module\nimport shop/changeover\n'; cat; } > "$library/recipes.stet"
