@@ -35,7 +35,38 @@ That prints:
 | `:refill` | Straight after the flush | The wetted fields that differ |
 | `:adjust` | Once for each other field that differs | That field |
 
-Fields come in the order that they're declared. demo/main.stet lists and times the changeovers in a shift. Build it with `stet build demo/main.stet -o tmp/demo`.
+Fields come in the order that they're declared.
+
+## A sheet for the supervisor
+`sheet(current, next)` has the same steps, each with what it changes. It works for any recipe that `steps` does. Above, `Console.print("{changeover.sheet(white, red)}")` would print:
+
+    full flush
+    refill: color
+      color: "white" -> "red"
+    adjust: flow_rate
+      flow_rate: 320 -> 260
+
+A `Sheet` has `steps`, and each of those has a `step` and its `changes`. A `Change` has three texts: `place`, `old_value` and `new_value`. The flush has no changes, and a sheet with no steps prints as empty text. demo/main.stet prints and times the sheets for a shift. Build it with `stet build demo/main.stet -o tmp/demo`.
+
+A place begins with the field's name as the step gives it, and goes down to what differs, in a wetted field too.
+
+| What differs | Its place | Shown whole as |
+|-|-|-|
+| A record | By field, in declared order: `air.heat` | `Brush { flow: 200, air: 300 }` |
+| A list, an array or a deque | By position, from 0: `brushes[17].flow`. Rows aren't matched up after an insertion | `[1, 2]` |
+| A map | By key: `zones["hood"]` | `{"a": 1}` |
+| An optional | Opened if both recipes have a value, and adds nothing | `none`, or its value |
+| A wrapper, such as a distinct type or a Box | Opened, and adds nothing | What it holds |
+| A number or a Bool | One value | As a program prints it, never rounded |
+| A text or a character | One value | Quoted and escaped as in JSON |
+| A tuple, a set or a variant | One value | `(3, 0.5)`, `{1, 2}`, `narrow`, `mixed(0.5, "H1")` |
+| A closed value (below), such as a date | One value | As it prints, or `(hidden)` if it can't be printed |
+
+A position or a key that only one recipe has is one change, whose other side is `(absent)`. Keys and a set's members go in rising order if they're integers, and otherwise by the bytes of their shown text. NOTES.md has the finer points.
+
+- **Lent private fields are shown like any other,** so whoever reads a sheet sees them. A record's or a variant's own way of printing isn't used, since it may leave out a tint.
+- **A closed value is listed whenever it differs, even if both sides read alike,** as in `key: (hidden) -> (hidden)`. The same goes for a whole value that holds one, and two closed keys can give the same place. A closed record counts as printable only if it has an `is Shown` line.
+- In a record that holds itself, memory grows with the square of the depth. A chain of 10,000 takes about 240 MB.
 
 ## Writing a recipe
 A field can hold anything that has `==`, including floats, optionals, lists and other records, unless it's refused below. **A field with no mark is a parameter, and never causes a flush, unless it's a recipe itself.** NOTES.md says how floats are compared. In a generic recipe, each type parameter has to be a `Value`, even a key's.
@@ -87,10 +118,21 @@ Reading a record's marks and finding which fields differ is proved for three rec
 - Topcoat has an inner record with an F32, a list of those, a variant that holds values, a Map, a Set, an array, a Deque, an optional of a distinct type and a tuple.
 - Robot holds one recipe two deep with no mark, and another in a marked field. It's also proved that steps give no names but its fields' paths, and that the inner fields are found in their holder's place.
 
+Of a sheet, for any recipe:
+- It has exactly the changeover's steps, in their order.
+- Each step has the changes that were found in the fields that it names, in the order of its names, and no others. So the flush has none.
+- Two lists, Deques or Maps have no changes just when they have the same positions or keys, and no changes at any of them.
+
+Finding the changes is proved for the same three recipes:
+- For each, every refill or adjustment has at least one change.
+- For Robot, each setting that differs is in exactly one change, under its own field, at the right place and with its old and new values the right way round. Nothing else is listed. How a value is written is only tested.
+
 The proofs are about calls that return, and rely on the claims of Stet's own library. To prove a rule for a recipe of your own, put a claim on your function that calls `steps`.
 
 ## What's only tested
 - Reading the marks, the order of the fields and finding the differences in other types of recipe, and so that such a recipe has no steps to itself. The known exceptions are all in closed records, above.
 - Comparing a recipe with private fields inside a marked field, a Box, a Frozen, a `read T`, a SortedMap, a SortedSet, a BitSet, a Decimal, an index, a closed record or a type that holds itself.
 - The recipes that are refused. Those checks run as your program is built, and nothing is checked at run time.
-- How steps print.
+- For other types of recipe, that each refill or adjustment on a sheet has a change. For all but Robot, the changes' places, values and order, and that each difference is listed just once. One recipe with lists, a map, a set and optionals is compared with a plain model on generated values.
+- How values are shown, and that an old and a new value never read alike unless a closed value differs.
+- How steps and sheets print.
