@@ -121,7 +121,7 @@ Reading a record's marks and finding which fields differ is proved for three rec
 Of a sheet, for any recipe:
 - It has exactly the changeover's steps, in their order.
 - Each step has the changes that were found in the fields that it names, in the order of its names, and no others. So the flush has none.
-- Two lists, Deques or Maps have no changes just when they have the same positions or keys, and no changes at any of them.
+- Two lists, Deques or Maps have no changes just when they have the same positions or keys, and no changes at any of them. That's for a stand-in type of item, as above.
 
 Finding the changes is proved for the same three recipes:
 - For each, every refill or adjustment has at least one change.

@@ -301,7 +301,7 @@ pub proof fn finds_each_change_once_at_its_place(a: Robot, b: Robot) {
   spec found = Recipe.changes_by_field(a, b, "")
   spec (bell, next_bell) = (a.arm.bell, b.arm.bell)
 
-  claim found.size == 6
+  claim found.size == 6 and sheets.explains(found, Recipe.compare_fields(a, b, ""))
   claim found[0].changes == change_if(a.flow != b.flow, "flow", a.flow, b.flow)
   claim found[1].changes == change_if(
     not same_f64(bell.speed, next_bell.speed),
