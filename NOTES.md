@@ -1,7 +1,8 @@
 # Notes
 
 ## Open questions
-- Should a vendor's `data` record that skips a field, and has no `is Shown` line, be `(hidden)` on a sheet? It's closed, and Stet can print some such records by their parts. But a package can't tell which, and asking to print one that can't be would stop a recipe that builds today. So it's `(hidden)` until its vendor gives it that line.
+- Is it right that a float is shown in full where rounding would hide its change? Rounding every float would give `flow: 198 -> 198` for 198.0 to 180.0 * 1.1, which breaks rule 8. So that rule is kept, and the line is `flow: 198 -> 198.00000000000003`.
+- Should that also go for a float inside a whole value that reads differently anyway? Rule 8 holds there, so it's rounded: (1.0000001, 1) to (1.0000002, 2) is `(1, 1) -> (1, 2)`.
 
 ## Rules that must always hold
 1. The robot is flushed exactly when a wetted field differs, however deep in the recipes it's marked: old paint never meets new, and no solvent is wasted.
@@ -12,6 +13,8 @@
 6. A sheet has exactly the changeover's steps, in their order. Each refill or adjustment has at least one change, and the flush has none.
 7. Everything that differs is in exactly one change, under its own field's step, and no unchanged place is listed.
 8. A change's old and new values never read alike, unless a closed value is what differs.
+9. Every float on a sheet is right to at least six significant digits.
+10. Rounding only changes how values are written, and never the steps or the places that are listed.
 
 ## Other rules
 - The refill names the wetted fields that differ. The flush is of the whole path, and names no field.
@@ -25,6 +28,9 @@
 - On a sheet, an optional whose value would read as `none` is `some(none)`, and so on for `some(some(none))`, to keep rule 8.
 - A sheet's lines never break. So U+0085, U+2028 and U+2029 are escaped in a text, though JSON needn't, and any line break in what a closed value prints is escaped in the same way.
 - Stet's dates, times and durations are shown as they print and are never opened, even those whose fields are public. A Url can't be printed, so it's `(hidden)`.
+- A vendor's record that skips a field, and has no `is Shown` line, is `(hidden)`.
+- A float on a sheet is rounded to six significant digits, or to a whole number if it has more than six before the point. The digits that it prints with are what's rounded, and a half goes away from zero.
+- If a change's two sides would then read alike, the floats that differ between them aren't rounded, to keep rule 8. Any other float in that change still is.
 - A Decimal is shown with all of its places, and an index as its number. A Decimal's or a wrapper's own way of printing isn't used.
 - A key counts as an integer if it's an integer, an index or a wrapper of one. A Decimal or an optional doesn't.
 - Closed keys that read alike go in the order of their values or changes, so the order that they were put in never shows.
