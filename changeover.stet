@@ -46,8 +46,9 @@ pub trait Recipe reads {
   // plain steps don't pay for it.
   internal changes_by_field(self, other: Self, prefix: Str) -> List<FieldChanges> uses nothing
 
-  // Returns each field as it's shown in a whole record, such as `flow: 200`.
-  internal field_texts(self) -> List<Text> uses nothing
+  // Returns each field as it's shown in a whole record, such as `flow: 200`. `beside` is as in
+  // Value's `sheet_text`.
+  internal field_texts(self, beside: read Self?) -> List<Text> uses nothing
 }
 
 every record of Value is Recipe {
@@ -118,9 +119,13 @@ every record of Value is Recipe {
     fields
   }
 
-  fn field_texts(self) -> List<Text> {
+  fn field_texts(self, beside: read Self?) -> List<Text> {
     var texts = List<Text>()
-    for part<F> in Self { texts.push("{part.name}: {self[part].sheet_text()}") }
+    for part<F> in Self {
+      text = self[part].sheet_text(if beside is some(other) { other[part] } else { none })
+      texts.push("{part.name}: {text}")
+    }
+
     texts
   }
 }

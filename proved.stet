@@ -335,9 +335,11 @@ pub proof fn finds_each_change_once_at_its_place(a: Robot, b: Robot) {
 
 // This takes `sheet_text` as it's given.
 fn change_if<T: Value>(differs: Bool, place: Str, a: T, b: T) -> List<Change> {
-  if differs {
-    [Change { place, old_value: a.sheet_text(), new_value: b.sheet_text() }]
-  } else {
+  if not differs {
     []
+  } else if a.sheet_text(none) == b.sheet_text(none) {
+    [Change { place, old_value: a.sheet_text(b), new_value: b.sheet_text(a) }]
+  } else {
+    [Change { place, old_value: a.sheet_text(none), new_value: b.sheet_text(none) }]
   }
 }

@@ -9,6 +9,7 @@ import sorted { SortedMap, SortedSet }
 import time
 import type_parts { Array, Optional, Read, Refused, Slice }
 import ./changeover { MaybeRecipe, Recipe }
+import ./rounding { rounded }
 import ./sheets { Change }
 import ./shown { Label, Printed }
 
@@ -17,8 +18,9 @@ pub trait Value: MaybeRecipe reads {
   internal is_same(self, other: Self) -> Bool uses nothing
 
   // The whole value as a sheet shows it. A type's own way of printing could leave out a part, so
-  // that's only used for a closed one.
-  internal sheet_text(self) -> Text uses nothing
+  // that's only used for a closed one. A float is rounded, unless `beside` is given and has another
+  // number at the same place.
+  internal sheet_text(self, beside: read Self?) -> Text uses nothing
 
   // An integer's value, and 0 for any other type. See `Label`.
   internal key_rank(self) -> i128 uses nothing { 0 }
@@ -36,7 +38,13 @@ pub trait Value: MaybeRecipe reads {
 
 fn whole_change<T: Value>(current: T, next: T, place: Str) -> List<Change> {
   if current.is_same(next) { return [] }
-  [Change { place, old_value: current.sheet_text(), new_value: next.sheet_text() }]
+
+  old_value = current.sheet_text(none)
+  new_value = next.sheet_text(none)
+  if old_value != new_value { return [Change { place, old_value, new_value }] }
+
+  // Rounding mustn't hide the change, so the floats that differ are shown in full.
+  [Change { place, old_value: current.sheet_text(next), new_value: next.sheet_text(current) }]
 }
 
 const absent = "(absent)"
@@ -45,8 +53,10 @@ const absent = "(absent)"
 fn entry_changes<T: Value>(current: read T?, next: read T?, place: Str) -> List<Change> {
   match (current, next) {
     (some(value), some(its)) => T.sheet_changes(value, its, place)
-    (some(value), none) => [Change { place, old_value: T.sheet_text(value), new_value: absent }]
-    (none, some(its)) => [Change { place, old_value: absent, new_value: T.sheet_text(its) }]
+    (some(value), none) => [
+      Change { place, old_value: T.sheet_text(value, none), new_value: absent },
+    ]
+    (none, some(its)) => [Change { place, old_value: absent, new_value: T.sheet_text(its, none) }]
     (none, none) => []
   }
 }
@@ -59,7 +69,9 @@ F64 is Value {
     self == other or (@is_nan() and other.is_nan())
   }
 
-  fn sheet_text(self) -> Text { "{self}" }
+  fn sheet_text(self, beside: read F64?) -> Text {
+    if beside is some(other) and not @is_same(other) { "{self}" } else { "{rounded(self)}" }
+  }
 }
 
 F32 is Value {
@@ -69,12 +81,15 @@ F32 is Value {
     self == other or (@is_nan() and other.is_nan())
   }
 
-  fn sheet_text(self) -> Text { "{self}" }
+  // `F64(self)` would have digits that this doesn't print with.
+  fn sheet_text(self, beside: read F32?) -> Text {
+    @shortest_f64().sheet_text(beside?.shortest_f64())
+  }
 }
 
 List<T: Value> is Value {
   fn is_same(self, other: Self) -> Bool { are_same(self, other) }
-  fn sheet_text(self) -> Text { shown.list(@map(item => item.sheet_text())) }
+  fn sheet_text(self, beside: read Self?) -> Text { items_text(self, beside) }
 
   fn sheet_changes(self, other: Self, place: Str) -> List<Change> {
     item_changes(self, other, place)
@@ -83,7 +98,7 @@ List<T: Value> is Value {
 
 Array<T: Value, n> is Value {
   fn is_same(self, other: Self) -> Bool { are_same(self, other) }
-  fn sheet_text(self) -> Text { shown.list(@map(item => item.sheet_text())) }
+  fn sheet_text(self, beside: read Self?) -> Text { items_text(self, beside) }
 
   fn sheet_changes(self, other: Self, place: Str) -> List<Change> {
     item_changes(self, other, place)
@@ -92,7 +107,7 @@ Array<T: Value, n> is Value {
 
 Slice<T: Value> is Value {
   fn is_same(self, other: Self) -> Bool { are_same(self, other) }
-  fn sheet_text(self) -> Text { shown.list(@map(item => item.sheet_text())) }
+  fn sheet_text(self, beside: read Self?) -> Text { items_text(self, beside) }
 
   fn sheet_changes(self, other: Self, place: Str) -> List<Change> {
     item_changes(self, other, place)
@@ -112,7 +127,11 @@ Deque<T: Value> is Value {
     true
   }
 
-  fn sheet_text(self) -> Text { shown.list(@map(item => item.sheet_text())) }
+  fn sheet_text(self, beside: read Self?) -> Text {
+    var texts = List<Text>()
+    for at, item in self { texts.push(item.sheet_text(beside?.get(at))) }
+    shown.list(texts)
+  }
 
   fn sheet_changes(self, other: Self, place: Str) -> List<Change> {
     claim result.is_empty()
@@ -136,7 +155,7 @@ Deque<T: Value> is Value {
 
 Read<T: Value> is Value {
   fn is_same(self, other: Self) -> Bool { T.is_same(self, other) }
-  fn sheet_text(self) -> Text { T.sheet_text(self) }
+  fn sheet_text(self, beside: read Self?) -> Text { T.sheet_text(self, beside) }
   fn key_rank(self) -> i128 { T.key_rank(self) }
 
   fn sheet_changes(self, other: Self, place: Str) -> List<Change> {
@@ -150,8 +169,9 @@ Optional<T: Value> is Value {
     other is some(its) and value.is_same(its)
   }
 
-  fn sheet_text(self) -> Text {
-    if self is some(value) { shown.present(value.sheet_text()) } else { "none" }
+  fn sheet_text(self, beside: read Self?) -> Text {
+    value = self else return "none"
+    shown.present(value.sheet_text(if beside is some(some(its)) { its } else { none }))
   }
 
   fn sheet_changes(self, other: Self, place: Str) -> List<Change> {
@@ -168,7 +188,7 @@ Set<K: Key + Value> is Value {
     self == other
   }
 
-  fn sheet_text(self) -> Text { shown.set(@map(member => label(member))) }
+  fn sheet_text(self, _beside: read Self?) -> Text { shown.set(@map(member => label(member))) }
 }
 
 Map<K: Key + Value, V: Value> is Value {
@@ -185,15 +205,15 @@ Map<K: Key + Value, V: Value> is Value {
     @size == other.size and @all((key, value) => other.get(key) is some(its) and value.is_same(its))
   }
 
-  fn sheet_text(self) -> Text {
-    shown.map(@map((key, value) => (label(key), value.sheet_text())))
+  fn sheet_text(self, beside: read Self?) -> Text {
+    shown.map(@map((key, value) => (label(key), value.sheet_text(beside?.get(key)))))
   }
 
   fn sheet_changes(self, other: Self, place: Str) -> List<Change> {
     claim result.is_empty() == every key: K {
       @has(key) == other.has(key)
         and if @has(key) {
-          self[key].sheet_changes(other[key], "{place}[{key.sheet_text()}]").is_empty()
+          self[key].sheet_changes(other[key], "{place}[{key.sheet_text(none)}]").is_empty()
         }
     }
 
@@ -206,7 +226,7 @@ Map<K: Key + Value, V: Value> is Value {
   }
 }
 
-fn label<K: Value>(key: K) -> Label { Label { rank: key.key_rank(), text: key.sheet_text() } }
+fn label<K: Value>(key: K) -> Label { Label { rank: key.key_rank(), text: key.sheet_text(none) } }
 
 type KeyChanges = (Label, List<Change>)
 
@@ -247,7 +267,9 @@ proof fn counts_keys<K: Key, V>(map: Map<K, V>, larger: Map<K, V>) {
 // it only leaves out how the items are stored.
 BitSet is Value {
   fn is_same(self, other: Self) -> Bool { self == other }
-  fn sheet_text(self) -> Text { shown.set(@list().map(member => label(member))) }
+  fn sheet_text(self, _beside: read Self?) -> Text {
+    shown.set(@list().map(member => label(member)))
+  }
 }
 
 SortedSet<K: Key + Ordered + Value> is Value {
@@ -256,7 +278,9 @@ SortedSet<K: Key + Ordered + Value> is Value {
     self == other
   }
 
-  fn sheet_text(self) -> Text { shown.set(@iter().map(member => label(member))) }
+  fn sheet_text(self, _beside: read Self?) -> Text {
+    shown.set(@iter().map(member => label(member)))
+  }
 }
 
 SortedMap<K: Key + Ordered + Value, V: Value> is Value {
@@ -266,8 +290,8 @@ SortedMap<K: Key + Ordered + Value, V: Value> is Value {
       and @iter().all((key, value) => other.get(key) is some(its) and value.is_same(its))
   }
 
-  fn sheet_text(self) -> Text {
-    shown.map(@iter().map((key, value) => (label(key), value.sheet_text())))
+  fn sheet_text(self, beside: read Self?) -> Text {
+    shown.map(@iter().map((key, value) => (label(key), value.sheet_text(beside?.get(key)))))
   }
 
   fn sheet_changes(self, other: Self, place: Str) -> List<Change> {
@@ -290,6 +314,10 @@ fn are_same<T: Value>(items: [T], others: [T]) -> Bool {
   }
 
   true
+}
+
+fn items_text<T: Value>(items: [T], beside: [T]?) -> Text {
+  shown.list(List.filled_by(items.size, at => items[at].sheet_text(beside?.get(at))))
 }
 
 // Items are paired by position even after an insertion, as the robot calls a brush by its number.
@@ -327,7 +355,7 @@ pub fn check_type<T: Value>() { _ = are_same<T>([], []) }
 // this block has to come before the one for records.
 every Time is Value {
   fn is_same(self, other: Self) -> Bool { self == other }
-  fn sheet_text(self) -> Text { "{self}" }
+  fn sheet_text(self, _beside: read Self?) -> Text { "{self}" }
 }
 
 trait Time: Equal + Shown {}
@@ -361,10 +389,10 @@ every record of Value is Value {
     true
   }
 
-  fn sheet_text(self) -> Text {
+  fn sheet_text(self, beside: read Self?) -> Text {
     var parts = List<Text>()
     for part<F> in Self {
-      text = self[part].sheet_text()
+      text = self[part].sheet_text(if beside is some(other) { other[part] } else { none })
       parts.push(if Self.facts.is_tuple { text } else { "{part.name}: {text}" })
     }
 
@@ -389,7 +417,9 @@ every Recipe is Value {
     @compare_fields(other, "").all(field => not field.differs)
   }
 
-  fn sheet_text(self) -> Text { shown.record(Self.facts.name, @field_texts()) }
+  fn sheet_text(self, beside: read Self?) -> Text {
+    shown.record(Self.facts.name, @field_texts(beside))
+  }
 
   fn sheet_changes(self, other: Self, place: Str) -> List<Change> {
     @changes_by_field(other, "{place}.").flat_map(field => field.changes)
@@ -410,11 +440,15 @@ every variant of Value is Value {
     }
   }
 
-  fn sheet_text(self) -> Text {
+  fn sheet_text(self, beside: read Self?) -> Text {
     match self {
       for case(values) => {
         var parts = List<Text>()
-        for part<F> in case { parts.push(values[part].sheet_text()) }
+        for part<F> in case {
+          its: read F? = if beside is some(case(others)) { others[part] } else { none }
+          parts.push(values[part].sheet_text(its))
+        }
+
         if parts.is_empty() { case.name } else { case.name + shown.tuple(parts) }
       }
     }
@@ -431,9 +465,12 @@ every wrapper of Value is Value {
   }
 
   // A wrapper has just one part, which these stand for.
-  fn sheet_text(self) -> Text {
+  fn sheet_text(self, beside: read Self?) -> Text {
     var text = ""
-    for part<F> in Self { text = self[part].sheet_text() }
+    for part<F> in Self {
+      text = self[part].sheet_text(if beside is some(other) { other[part] } else { none })
+    }
+
     text
   }
 
@@ -453,12 +490,12 @@ every wrapper of Value is Value {
 // A program declares these too, but each is just a number, with no fields to lend.
 every Decimal is Value {
   fn is_same(self, other: Self) -> Bool { self == other }
-  fn sheet_text(self) -> Text { shown.decimal(@units, Self.places) }
+  fn sheet_text(self, _beside: read Self?) -> Text { shown.decimal(@units, Self.places) }
 }
 
 every Index is Value {
   fn is_same(self, other: Self) -> Bool { self == other }
-  fn sheet_text(self) -> Text { "{Int(self)}" }
+  fn sheet_text(self, _beside: read Self?) -> Text { "{Int(self)}" }
   fn key_rank(self) -> i128 { Int(self) }
 }
 
@@ -510,7 +547,7 @@ every other Whole is Value {
     self == other
   }
 
-  fn sheet_text(self) -> Text { @printed() }
+  fn sheet_text(self, _beside: read Self?) -> Text { @printed() }
   fn key_rank(self) -> i128 { @printed_rank() }
 }
 

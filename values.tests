@@ -1,15 +1,15 @@
 import json
 
-fn text_of<T: Value>(value: T) -> Text { value.sheet_text() }
+fn text_of<T: Value>(value: T) -> Text { value.sheet_text(none) }
 
 data Brush { flow: Int, air: Int }
 data Idle {}
 data Pair<T> { left: T, right: T }
 type Nozzle = narrow | mixed(F64, Text) | fan(width: Int)
 
-test "numbers and truth values are shown as they print, and never rounded" {
+test "numbers and truth values are shown as they print, and only floats are rounded" {
   expect text_of(320.0) == "320"
-  expect text_of(0.1 + 0.2) == "0.30000000000000004"
+  expect text_of(0.1 + 0.2) == "0.3"
   expect text_of(F32(0.1)) == "0.1"
   expect text_of((0.0 / 0.0, -F64.infinity(), -0.0)) == "(NaN, -Infinity, 0)"
   expect text_of((u8(65), u64.max_value(), i8(-1), true)) == "(65, 18446744073709551615, -1, true)"

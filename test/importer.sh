@@ -151,7 +151,7 @@ END
 # No type can bring its own comparison, which could miss a change or make one up, or its own text
 # for a sheet, either alone or together.
 own_test='fn is_same(self, _other: Self) -> Bool { true }'
-own_text='fn sheet_text(self) -> Text { "paint" }'
+own_text='fn sheet_text(self, _beside: read Self?) -> Text { "paint" }'
 
 for paint in 'data Paint { tint: Int }' 'type Paint = red | blue' 'type Paint = distinct Int'; do
   coat="$paint
@@ -209,7 +209,7 @@ Coat is changeover.Recipe {
   checked = ()
   $own_comparison
   fn changes_by_field(self, _other: Self) -> List<Int> { [] }
-  fn field_texts(self) -> List<Text> { [] }
+  fn field_texts(self, _beside: read Self?) -> List<Text> { [] }
 }
 END
 
@@ -419,6 +419,11 @@ Note is Equal
 Note is Shown { fn text(self) -> Text { @words } }
 pub fn Note.new(words: Str) -> Note { Note { words } }
 
+pub type Share { part: F64 }
+Share is Equal
+Share is Shown { fn text(self) -> Text { "{@part}" } }
+pub fn Share.new(part: F64) -> Share { Share { part } }
+
 pub data Lot { number: Int, cache: Int = 0 }
 Lot is Json { skip cache }
 
@@ -577,6 +582,24 @@ fn coat(scale: Int) -> Coat {
 }
 END
 done
+
+# A closed value isn't rounded, and a float beside one that differs still is. Under closed keys that
+# read alike, rounding can't make two floats seem only to have changed places.
+expect_sheet 'adjust: share
+  share: 0.3333333333333333 -> 0.6666666666666666
+adjust: pair
+  pair: (RAL 1, 0.333333) -> (RAL 1, 0.333333)
+adjust: doses
+  doses: (0, {(hidden): 1, (hidden): 2.0000001}) -> (0, {(hidden): 1.0000001, (hidden): 2})' \
+  'coat(1, 1.0, 2.0000001)' 'coat(2, 2.0, 1.0000001)' <<'END'
+import vendor/paints { Code, Ral, Share }
+data Coat { share: Share, pair: (Ral, F64), doses: (Int, Map<Code, F64>) }
+Coat is changeover.Recipe { may read }
+fn coat(n: Int, first: F64, second: F64) -> Coat {
+  Coat { share: Share(F64(n) / 3.0), pair: (Ral(1, n), 1.0 / 3.0),
+    doses: (0, Map.of_pairs([(Code(1), first), (Code(2), second)])) }
+}
+END
 
 # Lent private fields are shown like any other, whether a Value's line or a Recipe's lends them.
 expect_sheet 'full flush
