@@ -57,7 +57,8 @@ A place begins with the field's name as the step gives it, and goes down to what
 | A map | By key: `zones["hood"]` | `{"a": 1}` |
 | An optional | Opened if both recipes have a value, and adds nothing | `none`, or its value |
 | A wrapper, such as a distinct type or a Box | Opened, and adds nothing | What it holds |
-| A number or a Bool | One value | As a program prints it, never rounded |
+| An integer, a Decimal or a Bool | One value | As a program prints it, never rounded |
+| A float | One value | Rounded (below): `0.333333` |
 | A text or a character | One value | Quoted and escaped as in JSON |
 | A tuple, a set or a variant | One value | `(3, 0.5)`, `{1, 2}`, `narrow`, `mixed(0.5, "H1")` |
 | A closed value (below), such as a date | One value | As it prints, or `(hidden)` if it can't be printed |
@@ -67,6 +68,18 @@ A position or a key that only one recipe has is one change, whose other side is 
 - **Lent private fields are shown like any other,** so whoever reads a sheet sees them. A record's or a variant's own way of printing isn't used, since it may leave out a tint.
 - **A closed value is listed whenever it differs, even if both sides read alike,** as in `key: (hidden) -> (hidden)`. The same goes for a whole value that holds one, and two closed keys can give the same place. A closed record counts as printable only if it has an `is Shown` line.
 - In a record that holds itself, memory grows with the square of the depth. A chain of 10,000 takes about 240 MB.
+
+### How floats are rounded
+An F64 or an F32 is rounded to six significant digits wherever it's shown, even inside a whole value, but not inside a closed one. A `Change` has the same texts that are printed. Floats are still compared exactly, so rounding never adds or removes a step or a change.
+
+| Rule | Float | Shown as |
+|-|-|-|
+| The digits that it prints with are rounded, and a half goes away from zero | 1.000025, -45000.25 | `1.00003`, `-45000.3` |
+| Digits before the point are never dropped. With more than six, it's rounded to a whole number | 1234567.8, 1.2345678e21 | `1234568`, `1.2345678e+21` |
+| It's written as a float prints, with no trailing zeros, and an exponent if it's very small or large | 99.99996, 1.23456789e-7 | `100`, `1.23457e-7` |
+| A NaN or an infinity is as it prints | | `NaN`, `-Infinity` |
+
+**If rounding would make a change's two sides read alike, the floats that differ are shown in full,** as in `flow: 198 -> 198.00000000000003`. Any other float in that change is still rounded. So is every float in a whole value that reads differently anyway, where a change past the sixth digit may not show: (1.0000001, 1) to (1.0000002, 2) is `(1, 1) -> (1, 2)`.
 
 ## Writing a recipe
 A field can hold anything that has `==`, including floats, optionals, lists and other records, unless it's refused below. **A field with no mark is a parameter, and never causes a flush, unless it's a recipe itself.** NOTES.md says how floats are compared. In a generic recipe, each type parameter has to be a `Value`, even a key's.
@@ -123,6 +136,10 @@ Of a sheet, for any recipe:
 - Each step has the changes that were found in the fields that it names, in the order of its names, and no others. So the flush has none.
 - Two lists, Deques or Maps have no changes just when they have the same positions or keys, and no changes at any of them. That's for a stand-in type of item, as above.
 
+Of rounding a float's digits, taken as a whole number with a count of places (rounding.stet):
+- Six are kept, or all that come before the point if there are more. The result is the nearest such number, and a half goes away from zero.
+- It's never off by more than 5 parts in a million.
+
 Finding the changes is proved for the same three recipes:
 - For each, every refill or adjustment has at least one change.
 - For Robot, each setting that differs is in exactly one change, under its own field, at the right place and with its old and new values the right way round. Nothing else is listed. How a value is written is only tested.
@@ -135,4 +152,5 @@ The proofs are about calls that return, and rely on the claims of Stet's own lib
 - The recipes that are refused. Those checks run as your program is built, and nothing is checked at run time.
 - For other types of recipe, that each refill or adjustment on a sheet has a change. For all but Robot, the changes' places, values and order, and that each difference is listed just once. One recipe with lists, a map, a set and optionals is compared with a plain model on generated values.
 - How values are shown, and that an old and a new value never read alike unless a closed value differs.
+- Getting a float's digits, and writing the rounded ones with their sign. That's compared with rounding by hand, on generated floats and at every scale. Which floats are shown in full is only tested too.
 - How steps and sheets print.
