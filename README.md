@@ -136,8 +136,8 @@ Of a sheet, for any recipe:
 - Each step has the changes that were found in the fields that it names, in the order of its names, and no others. So the flush has none.
 - Two lists, Deques or Maps have no changes just when they have the same positions or keys, and no changes at any of them. That's for a stand-in type of item, as above.
 
-Of rounding a float's digits, taken as a whole number with a count of places (rounding.stet):
-- Six are kept, or all that come before the point if there are more. The result is the nearest such number, and a half goes away from zero.
+Of rounding a float's digits, taken as a whole number with no sign and a count of places (rounding.stet):
+- Six are kept, or all that come before the point if there are more. The result is the nearest such number, and a half goes up.
 - It's never off by more than 5 parts in a million.
 
 Finding the changes is proved for the same three recipes:

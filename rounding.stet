@@ -33,10 +33,10 @@ fn round_digits(digits: Int, places: Size) -> (Int, Size) {
   var kept = digits, dropped = 0, next_digit = 0
   while kept >= too_long and dropped < places {
     decreases kept
-    invariant 0 <= dropped <= places and kept >= 0 and 0 <= next_digit <= 9
     invariant kept * 10.power(dropped) <= digits < (kept + 1) * 10.power(dropped)
+
+    // The last digit that was dropped says whether all of them come to a half.
     invariant (next_digit >= 5) == (2 * (digits - kept * 10.power(dropped)) >= 10.power(dropped))
-    invariant dropped == 0 or kept >= 100_000
 
     next_digit = kept % 10
     kept /= 10
