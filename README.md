@@ -115,42 +115,51 @@ A generic recipe is only checked where `steps` is called on it, or another recip
 - a NaN in there counts as a change, even from a recipe to itself.
 
 ## What's proved
-For any number of fields, whichever of them are found to be wetted and to differ:
+The package first finds which fields are wetted and what differs in them, and then builds the steps and the sheet from what it found. The building is proved for every recipe. **The finding is proved for three sample recipes, and is only tested for yours.** To prove a rule for a recipe of your own, put a claim on your function that calls `steps`.
+
+The proofs don't rule out a panic or running out of memory, and they rely on the claims of Stet's own library.
+
+### For every recipe, given what was found
 - There's one full flush if a wetted field differs, and none otherwise.
-- Each field that differs is named in exactly one step, and nothing else is named. The refill names the wetted ones, and each other one has an adjustment to itself.
+- Each field that differs is named in exactly one step, and nothing else is named. The refill names the wetted ones, and each other one has its own adjustment.
 - A refill always comes straight after a flush, a flush is always followed by a refill, and adjustments come last.
 - The refill's names and the adjustments keep the order that the fields were found in.
 - If no field differs, there are no steps.
+- A sheet has exactly the changeover's steps, in their order.
+- Each step on a sheet has the changes of the fields that it names, in that order, and no others. So the flush has none.
 
-Of when two values are the same (values.stet):
+### For the three sample recipes (proved.stet)
+- There's a flush just when a wetted field differs.
+- Each field is named once if it differs, and otherwise never.
+- Comparing a recipe with itself gives no steps.
+- On a sheet, every refill or adjustment has at least one change.
+
+| Sample | What it holds | Also proved of it |
+|-|-|-|
+| Basecoat | A text, an F64, an integer, a variant and an optional | A new color only comes in after a flush. The refill's names and the adjustments come in the order that their fields are declared |
+| Topcoat | An inner record with an F32, a list of those, a variant that holds values, a Map, a Set, an array, a Deque, an optional of a distinct type and a tuple | |
+| Robot | One recipe two deep with no mark, and another in a marked field | Steps name only its fields' paths, and inner fields come in their holder's place. On a sheet, each setting that differs is listed once, under its own field and at the right place, and nothing else is listed |
+
+Robot has no list or map, so a place such as `brushes[17].flow` is only tested. So is the text of every old and new value.
+
+### For comparing values (values.stet)
 - Two F64s, or two F32s, are the same just when they're the same number or are both NaN. 0.0 and -0.0 are one number.
-- Two lists or two Deques are the same just when they have the same size, and the same item at each position. Two Maps are the same just when they have the same keys, and the same value for each. These are proved for a stand-in type of item, and take the comparison of the items as it's given.
+- Two lists or two Deques are the same just when they have the same size, and the same item at each position. Two Maps are the same just when they have the same keys, and the same value for each.
+- A sheet lists no change in a list, a Deque or a Map just when both have the same positions or keys, and no item has a change.
 
-Reading a record's marks and finding which fields differ is proved for three recipes (proved.stet). For each, there's a flush just when a wetted field differs, each field is named once if it differs and otherwise never, and comparing a recipe with itself gives no steps. What "differs" means there is written out by hand from the fields' own values.
-- Basecoat has a text, an F64, an integer, a variant and an optional. It's also proved that a new color only comes in after a flush, and that the refill's names and the adjustments come in the order that their fields are declared.
-- Topcoat has an inner record with an F32, a list of those, a variant that holds values, a Map, a Set, an array, a Deque, an optional of a distinct type and a tuple.
-- Robot holds one recipe two deep with no mark, and another in a marked field. It's also proved that steps give no names but its fields' paths, and that the inner fields are found in their holder's place.
+The last two take the comparison of each item on trust.
 
-Of a sheet, for any recipe:
-- It has exactly the changeover's steps, in their order.
-- Each step has the changes that were found in the fields that it names, in the order of its names, and no others. So the flush has none.
-- Two lists, Deques or Maps have no changes just when they have the same positions or keys, and no changes at any of them. That's for a stand-in type of item, as above.
+### For rounding (rounding.stet)
+- Six digits are kept, or all that come before the point if there are more. The result is the nearest such number, and a half goes up.
+- Rounding never moves a number by more than 5 parts in a million.
 
-Of rounding a float's digits, taken as a whole number with no sign and a count of places (rounding.stet):
-- Six are kept, or all that come before the point if there are more. The result is the nearest such number, and a half goes up.
-- It's never off by more than 5 parts in a million.
-
-Finding the changes is proved for the same three recipes:
-- For each, every refill or adjustment has at least one change.
-- For Robot, each setting that differs is in exactly one change, under its own field, at the right place and with its old and new values the right way round. Nothing else is listed. How a value is written is only tested.
-
-The proofs are about calls that return, and rely on the claims of Stet's own library. To prove a rule for a recipe of your own, put a claim on your function that calls `steps`.
+That's just the arithmetic on the digits. Getting them from the float, and writing the result with its point and sign, are only tested.
 
 ## What's only tested
-- Reading the marks, the order of the fields and finding the differences in other types of recipe, and so that such a recipe has no steps to itself. The known exceptions are all in closed records, above.
+- Reading the marks, the order of the fields and finding the differences in other types of recipe, and so that such a recipe has no steps to itself. The known exceptions are closed records (above), and your own records in a `restricted` folder (REVIEWS.md).
 - Comparing a recipe with private fields inside a marked field, a Box, a Frozen, a `read T`, a SortedMap, a SortedSet, a BitSet, a Decimal, an index, a closed record or a type that holds itself.
 - The recipes that are refused. Those checks run as your program is built, and nothing is checked at run time.
-- For other types of recipe, that each refill or adjustment on a sheet has a change. For all but Robot, the changes' places, values and order, and that each difference is listed just once. One recipe with lists, a map, a set and optionals is compared with a plain model on generated values.
-- How values are shown, and that an old and a new value never read alike unless a closed value differs.
-- Getting a float's digits, and writing the rounded ones with their sign. That's compared with rounding by hand, on generated floats and at every scale. Which floats are shown in full is only tested too.
+- For other types of recipe, that each refill or adjustment on a sheet has a change. For all but Robot, the changes' places and order, and that each difference is listed just once. One recipe with lists, a map, a set and optionals is compared with a plain model on generated values.
+- How values are shown, and that an old and a new value never read alike unless a closed value differs. REVIEWS.md has one more exception, for a safe string of your own.
+- A float's rounded text, which is compared with rounding by hand on generated floats and at every scale, and which floats are shown in full.
 - How steps and sheets print.
