@@ -1,8 +1,7 @@
 # Notes
 
 ## Open questions
-- Is it right that a float is shown in full where rounding would hide its change? Rounding every float would give `flow: 198 -> 198` for 198.0 to 180.0 * 1.1, which breaks rule 8. So that rule is kept, and the line is `flow: 198 -> 198.00000000000003`.
-- Should that also go for a float inside a whole value that reads differently anyway? Rule 8 holds there, so it's rounded: (1.0000001, 1) to (1.0000002, 2) is `(1, 1) -> (1, 2)`.
+None.
 
 ## Rules that must always hold
 1. The robot is flushed exactly when a wetted field differs, however deep in the recipes it's marked: old paint never meets new, and no solvent is wasted.
@@ -30,7 +29,7 @@
 - Stet's dates, times and durations are shown as they print and are never opened, even those whose fields are public. A Url can't be printed, so it's `(hidden)`.
 - A vendor's record that skips a field, and has no `is Shown` line, is `(hidden)`.
 - A float on a sheet is rounded to six significant digits, or to a whole number if it has more than six before the point. The digits that it prints with are what's rounded, and a half goes away from zero.
-- If a change's two sides would then read alike, the floats that differ between them aren't rounded, to keep rule 8. Any other float in that change still is.
+- If a change's two sides would then read alike, the floats that differ between them aren't rounded, to keep rule 8. Any other float in that change still is, and so is every float in a whole value that reads differently anyway.
 - A Decimal is shown with all of its places, and an index as its number. A Decimal's or a wrapper's own way of printing isn't used.
 - A key counts as an integer if it's an integer, an index or a wrapper of one. A Decimal or an optional doesn't.
 - Closed keys that read alike go in the order of their values or changes, so the order that they were put in never shows.
