@@ -26,12 +26,12 @@ start_program() {
 
 bell='pub data Bell { speed: Int, hose_set: Int }
 pub Bell is Recipe { may read; hose_set as :wetted }
-pub fn Bell.new(hose_set: Int) -> Bell { Bell { speed: 1, hose_set } }'
+pub fn bell(hose_set: Int) -> Bell { Bell { speed: 1, hose_set } }'
 
 coat='import vendor/bells { Bell }
 data Coat { bell: Bell }
 Coat is changeover.Recipe { may read }
-fn coat(hose_set: Int) -> Coat { Coat { bell: bells.Bell.new(hose_set) } }'
+fn coat(hose_set: Int) -> Coat { Coat { bell: bells.bell(hose_set) } }'
 
 flushed='full flush
 refill: bell.hose_set
@@ -54,3 +54,49 @@ echo 'import vendor/bells' | expect_refusal_of_each "$hint" 'List<bells.Bell>'
 cd "$vendor"
 if stet check > build.log 2>&1; then echo "the vendor's package passed"; exit 1; fi
 grep '^bells.stet' build.log | grep -qF 'stet add PATH shop/changeover' || { cat build.log; exit 1; }
+
+# However the two projects came by this package, and whatever kind of recipe the vendor's is, a new
+# hose set gives a flush or the build says what to do. $1 is the program's name for the package.
+expect_no_missed_flush() {
+  printf 'import %s as changeover\n%s\n' "$1" "$coat" > src/main.stet
+  echo 'fn main() { Console.print("{changeover.sheet(coat(1), coat(2))}") }' >> src/main.stet
+  if stet build src/main.stet --dev -o program > build.log 2>&1; then
+    ./program > build.log
+    [ "$(cat build.log)" = "$flushed" ] && return
+  else
+    grep -qF "$hint" build.log && return
+  fi
+
+  echo "A flush was missed, or the refusal gives no hint:"
+  cat build.log package.stet "$vendor/bells.stet"
+  exit 1
+}
+
+private_bell=$(echo "$bell" | sed 's/pub data/pub type/; $a Bell is Equal')
+
+# Nothing is worked out for a generic recipe's line unless its own copy of the package is called.
+generic_bell='pub data Bell<T = Int> { speed: T, hose_set: Int }
+pub Bell<T: Value> is Recipe { may read; hose_set as :wetted }
+pub fn bell(hose_set: Int) -> Bell<Int> { Bell { speed: 1, hose_set } }'
+
+newer=$scratch/newer
+cp -R "$scratch/program/deps/shop.changeover" "$newer"
+echo '// A later version.' >> "$newer/plan.stet"
+
+for kind in "$bell" "$private_bell" "$generic_bell"; do
+  for theirs in shop/changeover paint/changeover myshop/changeover; do
+    echo "$kind" | write_vendor $theirs
+    for ours in shop/changeover plant/changeover; do
+      start_program "$package" $ours
+      expect_no_missed_flush $ours
+    done
+  done
+
+  # With two versions under one name, the vendor shares ours, unless it's given a second copy.
+  echo "$kind" | write_vendor shop/changeover
+  start_program "$newer" shop/changeover
+  echo "$coat" | expect_sheet "$flushed" 'coat(1)' 'coat(2)'
+
+  start_program "$newer" shop/changeover --with-its shop/changeover
+  expect_no_missed_flush shop/changeover
+done
