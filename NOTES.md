@@ -4,7 +4,7 @@
 None.
 
 ## Rules that must always hold
-1. The robot is flushed exactly when a wetted field differs, however deep in the recipes it's marked: old paint never meets new, and no solvent is wasted.
+1. The robot is flushed exactly when a wetted field differs, however deep in the recipes it's marked: old paint never meets new, and no solvent is wasted. A program that could miss a flush doesn't build, except under a limit that README.md states.
 2. Every field that differs is in exactly one step, under one name, and an unchanged field is in none.
 3. The flush comes before the refill, and both come before any parameter change.
 4. A flushed robot is never left empty: a refill follows.

@@ -2,7 +2,7 @@
 
 A Stet package that compares two robot paint recipes field by field, and lists the steps that take a robot from one to the other. A recipe is a record of your own design, in which you mark the fields that touch the paint path.
 
-Add it to your project with `stet add PATH shop/changeover`, where PATH is this folder. It needs no permissions.
+Add it to your project with `stet add PATH shop/changeover`, where PATH is this folder. It needs no permissions. **It only builds under that name,** and a vendor whose recipes you use has to use it too ([below](#a-vendors-recipes)).
 
 ```stet
 import shop/changeover { Recipe }
@@ -114,6 +114,11 @@ A generic recipe is only checked where `steps` is called on it, or another recip
 - a recipe in there isn't refused, and its marks are ignored.
 - a NaN in there counts as a change, even from a recipe to itself.
 
+### A vendor's recipes
+A vendor's marks are only seen if you both use one copy of this package. That's so if you both added it as `shop/changeover`, even in different versions. A copy under any other name stops the build, and so does the second copy that `stet add --with-its` makes. The vendor is told what to do at its recipe's line. You only see that a file named `must_be_added_as_shop_changeover.stet` was refused. Ask the vendor to add the package again under that name, or leave out `--with-its`.
+
+**The limit is that each copy can only check its own name.** A vendor's marks are still ignored if its copy has another name and is too old to have that file, or if you've pasted these source files into the top of your project. So check that your package.stet lists this package just once, as `shop/changeover`.
+
 ## What's proved
 The package first finds which fields are wetted and what differs in them, and then builds the steps and the sheet from what it found. The building is proved for every recipe. **The finding is proved for three sample recipes, and is only tested for yours.** To prove a rule for a recipe of your own, put a claim on your function that calls `steps`.
 
@@ -156,7 +161,7 @@ The last two take the comparison of each item on trust.
 That's just the arithmetic on the digits. Getting them from the float, and writing the result with its point and sign, are only tested.
 
 ## What's only tested
-- Reading the marks, the order of the fields and finding the differences in other types of recipe, and so that such a recipe has no steps to itself. The known exceptions are closed records (above), and your own records in a `restricted` folder (REVIEWS.md).
+- Reading the marks, the order of the fields and finding the differences in other types of recipe, and so that such a recipe has no steps to itself. The known exceptions are closed records and a second copy of this package (both above), and your own records in a `restricted` folder (REVIEWS.md).
 - Comparing a recipe with private fields inside a marked field, a Box, a Frozen, a `read T`, a SortedMap, a SortedSet, a BitSet, a Decimal, an index, a closed record or a type that holds itself.
 - The recipes that are refused. Those checks run as your program is built, and nothing is checked at run time.
 - For other types of recipe, that each refill or adjustment on a sheet has a change. For all but Robot, the changes' places and order, and that each difference is listed just once. One recipe with lists, a map, a set and optionals is compared with a plain model on generated values.

@@ -6,6 +6,7 @@ pub module
 must be proved
 
 import type_parts { Refused }
+import ./must_be_added_as_shop_changeover as naming
 import ./plan { Field }
 import ./sheets { FieldChanges }
 import ./values
@@ -57,6 +58,8 @@ every record of Value is Recipe {
 
   // Refuses a type whose changeovers could silently leave out a flush or a field.
   fn refuse_hidden_changes() fails Refused {
+    naming.refuse_other_names()  // From here, its words are shown to the recipe's author.
+
     recipe = Self.facts.name
     if Self.facts.is_tuple {
       fail Refused { message: "A tuple can't be a recipe, since its fields have no names." }

@@ -1,0 +1,32 @@
+// Each copy of this package has a Recipe trait of its own, and can't see another copy's marks. So
+// they all insist on one name, under which a program and its vendors share a copy.
+//
+// Stet hides the words of a refusal that's inside a package, and only shows which file it's in.
+// That's why this file's name says what to do.
+
+import type_parts { Refused }
+
+// This is worked out in any program that has this copy, even if all its recipes are generic.
+pub const checked: () = refuse_other_names()
+
+pub fn refuse_other_names() fails Refused {
+  // It's "./" in this package's own project.
+  package = full_name_of<Here>().trim_suffix("must_be_added_as_shop_changeover.Here")
+  if package is not "shop/changeover/" | "./" {
+    fail Refused {
+      message: "This package was added as {package.trim_suffix("/")}, so a project that has it "
+        + "under another name would ignore these marks. "
+        + "Add it with `stet add PATH shop/changeover`, and import it by that name.",
+    }
+  }
+}
+
+data Here {}
+
+trait Named { const full_name: Text }
+
+every other type is Named {
+  full_name = Self.facts.full_name
+}
+
+fn full_name_of<T: Named>() -> Text { T.full_name }
