@@ -115,7 +115,7 @@ A generic recipe is only checked where `steps` is called on it, or another recip
 - a NaN in there counts as a change, even from a recipe to itself.
 
 ### A vendor's recipes
-A vendor's marks are only seen if you both use one copy of this package. That's so if you both added it as `shop/changeover`, even in different versions. A copy under any other name stops the build, and so does the second copy that `stet add --with-its` makes. The vendor is told what to do at its recipe's line. You only see that a file named `must_be_added_as_shop_changeover.stet` was refused. Ask the vendor to add the package again under that name, or leave out `--with-its`.
+A vendor's marks are only seen if you both use one copy of this package. That's so if you both added it as `shop/changeover`, even in different versions. A copy under any other name stops the build, and so does the second copy that `stet add --with-its` makes. The vendor is told what to do at its recipe's line. You only see that the file `must_be_added_as/shop/changeover.stet` was refused. Ask the vendor to add the package again under that name, or leave out `--with-its`.
 
 **The limit is that each copy can only check its own name.** A vendor's marks are still ignored if its copy has another name and is too old to have that file, or if you've pasted these source files into the top of your project. So check that your package.stet lists this package just once, as `shop/changeover`.
 

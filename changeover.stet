@@ -6,7 +6,7 @@ pub module
 must be proved
 
 import type_parts { Refused }
-import ./must_be_added_as_shop_changeover as naming
+import ./must_be_added_as/shop/changeover as naming
 import ./plan { Field }
 import ./sheets { FieldChanges }
 import ./values

@@ -37,8 +37,8 @@ flushed='full flush
 refill: bell.hose_set
   bell.hose_set: 1 -> 2'
 
-# Stet hides the words of a refusal that's inside a package, and only shows its file's name.
-hint='must_be_added_as_shop_changeover'
+# Stet hides the words of a refusal that's inside a package, and only shows its file's path.
+hint='must_be_added_as/shop/changeover'
 
 echo "$bell" | write_vendor shop/changeover
 start_program "$package" shop/changeover

@@ -2,7 +2,7 @@
 // they all insist on one name, under which a program and its vendors share a copy.
 //
 // Stet hides the words of a refusal that's inside a package, and only shows which file it's in.
-// That's why this file's name says what to do.
+// That's why this file's path says what to do.
 
 import type_parts { Refused }
 
@@ -11,7 +11,7 @@ pub const checked: () = refuse_other_names()
 
 pub fn refuse_other_names() fails Refused {
   // It's "./" in this package's own project.
-  package = full_name_of<Here>().trim_suffix("must_be_added_as_shop_changeover.Here")
+  package = full_name_of<Here>().trim_suffix("must_be_added_as/shop/changeover.Here")
   if package is not "shop/changeover/" | "./" {
     fail Refused {
       message: "This package was added as {package.trim_suffix("/")}, so a project that has it "
