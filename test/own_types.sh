@@ -36,3 +36,73 @@ pub data Coat { mix: Mix }
 pub Coat is Recipe { may read; mix as :wetted }
 END
 echo 'import plant' | expect_refusal "Mix doesn't lend its contents" 'plant.Coat { mix: plant.mix(1) }'
+
+# Writes those records to the module $1, and lends the ones that are named after it.
+write_lent() (
+  module=$1
+  shift
+  {
+    printf '%s\n' "$head" "$mix"
+    for name; do echo "pub $name is Value { may read }"; done
+  } | write_module "$module"
+)
+
+# Wherever the program declares a record, it's refused until it lends its fields, and then a change
+# inside it is found. Each row has the entry in package.stet, the module, and how it's imported.
+while IFS='|' read -r entry module import; do
+  start_project "$scratch/program"
+  stet add "$package" shop/changeover > /dev/null
+  echo "$entry" >> package.stet
+
+  coat="import $import as parts
+data Coat { head: parts.Head, mixes: List<parts.Mix> }
+Coat is changeover.Recipe { may read; head as :wetted, mixes as :wetted }
+fn coat(n: Int) -> Coat { Coat { head: parts.head(n), mixes: [parts.mix(n)] } }"
+
+  echo "Trying $module.stet, with the entry '$entry'."
+  write_lent "$module" Mix Paint
+  echo "$coat" | expect_refusal "Head doesn't lend its contents" 'coat(1)'
+  write_lent "$module" Head
+  echo "$coat" | expect_refusal "Mix doesn't lend its contents" 'coat(1)'
+  write_lent "$module" Head Mix Paint
+  echo "$coat" | expect_steps 'flush,refill head mixes' 'coat(1)' 'coat(2)'
+done <<'END'
+|plant/plant|/plant/plant
+|plant/east/heads|/plant/east/heads
+folder plant trusted|plant/plant|plant
+folder plant restricted|plant/plant|plant
+folder plant restricted|plant/heads|plant/heads
+folder lines/east restricted|lines/east/east|east
+folder time restricted|time/heads|time/heads
+folder html restricted|html/heads|html/heads
+folder htm restricted|htm/htm|htm
+END
+
+# The closed records of a package, even in its subfolders, and of Stet's libraries are accepted.
+(
+  start_project "$vendor"
+  printf 'pub module\nimport ./inner/codes\npub type Code = codes.Code\n' > paints.stet
+  mkdir inner
+  printf 'pub type Code { number: Int }\nCode is Equal\n' > inner/codes.stet
+)
+stet add "$vendor" vendor/paints > /dev/null
+
+expect_steps '' 'Coat {}' 'Coat {}' <<'END'
+import addr
+import csv
+import cursor/low_bits
+import html
+import multipart
+import time
+import vendor/paints
+data Coat {
+  code: paints.Code? = none,
+  network: addr.Net? = none,
+  mixed_at: time.Timestamp? = none,
+  format: csv.Format? = none,
+  bits: low_bits.Writer? = none,
+  tag: html.Tag? = none,
+  form: multipart.Fields? = none,
+}
+Coat is changeover.Recipe { may read }
+END
