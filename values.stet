@@ -9,6 +9,7 @@ import sorted { SortedMap, SortedSet }
 import time
 import type_parts { Array, Optional, Read, Refused, Slice }
 import ./changeover { MaybeRecipe, Recipe }
+import ./origins
 import ./rounding { rounded }
 import ./sheets { Change }
 import ./shown { Label, Printed }
@@ -506,7 +507,7 @@ every other Whole is Value {
   fn refuse_hidden_contents() fails Refused {
     name = Self.facts.name
     full_name = Self.facts.full_name
-    is_programs_own = full_name.starts_with("./")
+    is_programs_own = origins.is_programs_own(full_name)
 
     // These two can hold any type of the program's, where it can be neither checked nor lent.
     if full_name.starts_with("stored(") {
