@@ -37,6 +37,16 @@ pub Coat is Recipe { may read; mix as :wetted }
 END
 echo 'import plant' | expect_refusal "Mix doesn't lend its contents" 'plant.Coat { mix: plant.mix(1) }'
 
+# A safe string's text can't be read, so a sheet couldn't show it.
+keep_text="ColorCode is a safe string, whose text a sheet can't show. Keep the text itself in the recipe."
+
+expect_refusal "$keep_text" 'Coat { color: ColorCode { text: "R1-3" } }' sheet <<'END'
+type ColorCode { text: Text }
+ColorCode is SafeString
+data Coat { color: ColorCode }
+Coat is changeover.Recipe { may read; color as :wetted }
+END
+
 # Writes those records to the module $1, and lends the ones that are named after it.
 write_lent() (
   module=$1
