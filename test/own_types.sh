@@ -47,6 +47,45 @@ data Coat { color: ColorCode }
 Coat is changeover.Recipe { may read; color as :wetted }
 END
 
+# However a code of the program's own is declared, a sheet shows both codes in full, or else the
+# build is refused with a message that names the type.
+lent='pub ColorCode is Value { may read }'
+short='ColorCode is Shown { fn text(self) -> Text { "R1" } }'
+
+for module in plant/codes src/codes; do
+  for kind in '' 'ColorCode is SafeString' 'pub ColorCode is SafeString
+pub ColorCode is AsStr'; do
+    for lines in '' "$lent" "$short" "$lent
+$short"; do
+      write_module $module <<END
+pub type ColorCode { text: Text }
+ColorCode is Equal
+pub fn code(text: Str) -> ColorCode { ColorCode { text } }
+$kind
+$lines
+END
+
+      if build '  Console.print("{changeover.sheet(coat("R1-3"), coat("R1-4"))}")' <<END
+import $(echo $module | sed 's/^src/./')
+data Coat { color: codes.ColorCode }
+Coat is changeover.Recipe { may read; color as :wetted }
+fn coat(text: Str) -> Coat { Coat { color: codes.code(text) } }
+END
+      then
+        ./program > build.log
+        grep -q 'R1-3.* -> .*R1-4' build.log
+      else
+        grep -q 'refused: ColorCode ' build.log
+      fi || { echo 'The codes are hidden:'; cat build.log $module.stet; exit 1; }
+    done
+  done
+done
+
+expect_refusal_of_each "$keep_text" "$(holders_of ColorCode | grep -v -e SortedSet -e 'SortedMap<Color')" <<'END'
+type ColorCode { text: Text }
+ColorCode is SafeString
+END
+
 # Writes those records to the module $1, and lends the ones that are named after it.
 write_lent() (
   module=$1
@@ -86,6 +125,30 @@ folder lines/east restricted|lines/east/east|east
 folder time restricted|time/heads|time/heads
 folder html restricted|html/heads|html/heads
 folder htm restricted|htm/htm|htm
+END
+
+# A vendor's safe string and a Url stay closed values.
+(
+  start_project "$vendor"
+  cat > paints.stet <<'END'
+pub module
+pub type Lot { text: Text }
+Lot is SafeString
+Lot is Equal
+Lot is Shown { fn text(self) -> Text { "lot {@text}" } }
+pub fn lot(number: Int) -> Lot { Lot { text: "{number}" } }
+END
+)
+stet add "$vendor" vendor/paints > /dev/null
+
+expect_sheet 'adjust: lot
+  lot: lot 1 -> lot 2
+adjust: manual
+  manual: (hidden) -> (hidden)' 'coat(1)' 'coat(2)' <<'END'
+import vendor/paints
+data Coat { lot: paints.Lot, manual: Url }
+Coat is changeover.Recipe { may read }
+fn coat(n: Int) -> Coat { Coat { lot: paints.lot(n), manual: "https://example.com/{n}" } }
 END
 
 # The closed records of a package, even in its subfolders, and of Stet's libraries are accepted.
