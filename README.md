@@ -103,6 +103,7 @@ Your program won't build if a recipe, or one inside it, could hide a change, whi
 - its line says `skip` of a field, or the `is Value` line of a record inside it does.
 - an `is Value` line gives its own `is_same`.
 - a record of yours inside it doesn't lend its fields, even in a `restricted` folder. A `data` record needs no line, unless it skips a field for another library such as Json. Any other needs `Paint is Value { may read }`. A `foreign type` of yours can't be lent, so keep its name or number in the recipe.
+- it holds a safe string of your own, lent or not, since a sheet couldn't show its text. Keep the text itself in the recipe. Another package's safe string is a closed value (below).
 - another package's record inside it has its own `equals`. Map, Set, Deque, SortedMap, SortedSet and BitSet are accepted.
 - it holds a stored function, or another package's closed record (below) that takes a type, such as a `Slot<Bell>`. That's so whether or not the field is marked, and whatever they hold. Keep the values themselves in the recipe.
 - a field with no mark holds a recipe in some other way, such as in a list, an optional or a record that isn't a recipe. Its marks would be ignored there.
@@ -114,7 +115,7 @@ A generic recipe is only checked where `steps` is called on it, or another recip
 - a recipe in there isn't refused, and its marks are ignored.
 - a NaN in there counts as a change, even from a recipe to itself.
 
-**A record in a subfolder of a `restricted` folder is taken for another package's,** since Stet names the two alike. If it doesn't lend its fields, it's closed and has those same limits, so it can hide a flush. Declare such records at the top of the restricted folder, where they're checked. Stet's own libraries are known by a list in origins.stet, and a closed record of one that isn't listed is refused.
+**A record or a safe string in a subfolder of a `restricted` folder is taken for another package's,** since Stet names the two alike. If it doesn't lend its fields, it's closed and has those same limits, so it can hide a flush. Declare such types at the top of the restricted folder, where they're checked. Stet's own libraries are known by a list in origins.stet, and a closed record of one that isn't listed is refused.
 
 ### A vendor's recipes
 A vendor's marks are only seen if you both use one copy of this package. That's so if you both added it as `shop/changeover`, even in different versions. A copy under any other name stops the build, and so does the second copy that `stet add --with-its` makes. The vendor is told what to do at its recipe's line. You only see that the file `must_be_added_as/shop/changeover.stet` was refused. Ask the vendor to add the package again under that name, or leave out `--with-its`.
@@ -167,6 +168,6 @@ That's just the arithmetic on the digits. Getting them from the float, and writi
 - Comparing a recipe with private fields inside a marked field, a Box, a Frozen, a `read T`, a SortedMap, a SortedSet, a BitSet, a Decimal, an index, a closed record or a type that holds itself.
 - The recipes that are refused. Those checks run as your program is built, and nothing is checked at run time.
 - For other types of recipe, that each refill or adjustment on a sheet has a change. For all but Robot, the changes' places and order, and that each difference is listed just once. One recipe with lists, a map, a set and optionals is compared with a plain model on generated values.
-- How values are shown, and that an old and a new value never read alike unless a closed value differs. REVIEWS.md has one more exception, for a safe string of your own.
+- How values are shown, and that an old and a new value never read alike unless a closed value differs.
 - A float's rounded text, which is compared with rounding by hand on generated floats and at every scale, and which floats are shown in full.
 - How steps and sheets print.

@@ -524,6 +524,14 @@ every other Whole is Value {
       }
     }
 
+    // No line can lend a safe string's text, and its own way of printing may leave out a part.
+    if is_programs_own and Self.facts.has_line<SafeString>() {
+      fail Refused {
+        message: "{name} is a safe string, whose text a sheet can't show. "
+          + "Keep the text itself in the recipe.",
+      }
+    }
+
     // A bare `is Equal` compares every field, and doesn't count as a line here.
     if Self.facts.has_line<Equal>() {
       fail Refused {
@@ -535,7 +543,7 @@ every other Whole is Value {
     // Nothing in a closed type can be checked, so it could hold a recipe, a NaN or a type with its
     // own `equals`. Another package's that takes no type is let through, as a date is, since only
     // that package could lend it.
-    if is_programs_own and not Self.facts.has_line<SafeString>() {
+    if is_programs_own {
       fail Refused {
         message: "{name} doesn't lend its contents, which could hide a change. "
           + "Write `{name} is Value \{ may read }` in its module.",

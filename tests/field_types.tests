@@ -271,15 +271,12 @@ test "a type that holds itself is compared all the way down" {
 
 type Rack { cans: List<Text> }
 type CanId = index of Rack.cans
-type Label { text: Text }
 
-Label is SafeString
-
-test "an index and a safe string need no line" {
+test "an index and a standard safe string need no line" {
   (a, b) = (each(1, 2), each(1, 2))
   is_changed = a != b
 
   expect differs(Only { value: CanId(a) }, Only { value: CanId(b) }) == is_changed
-  expect differs(Only { value: Label { text: "{a}" } }, Only { value: Label { text: "{b}" } })
+  expect differs(Only<Url> { value: "/manuals/{a}" }, Only<Url> { value: "/manuals/{b}" })
     == is_changed
 }
