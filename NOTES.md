@@ -14,6 +14,7 @@ None.
 8. A change's old and new values never read alike, unless a closed value is what differs.
 9. Every float on a sheet is right to at least six significant digits.
 10. Rounding only changes how values are written, and never the steps or the places that are listed.
+11. A text on a sheet is escaped as README.md says, and reads back as JSON to exactly the recipe's text.
 
 ## Other rules
 - The refill names the wetted fields that differ. The flush is of the whole path, and names no field.
@@ -25,7 +26,7 @@ None.
 - The order of a Map's or a Set's entries doesn't count.
 - A field of a refined or distinct type, a Box, a Frozen or a `read T` isn't itself a recipe, even if that's all it holds. So if it holds one, it needs a mark.
 - On a sheet, an optional whose value would read as `none` is `some(none)`, and so on for `some(some(none))`, to keep rule 8.
-- A sheet's lines never break. So U+0085, U+2028 and U+2029 are escaped in a text, though JSON needn't, and any line break in what a closed value prints is escaped in the same way.
+- A sheet's lines never break. So any line break in what a closed value prints is escaped as it is in a text. Nothing else in there is.
 - Stet's dates, times and durations are shown as they print and are never opened, even those whose fields are public. A Url can't be printed, so it's `(hidden)`.
 - A vendor's record that skips a field, and has no `is Shown` line, is `(hidden)`.
 - A float on a sheet is rounded to six significant digits, or to a whole number if it has more than six before the point. The digits that it prints with are what's rounded, and a half goes away from zero.

@@ -59,7 +59,7 @@ A place begins with the field's name as the step gives it, and goes down to what
 | A wrapper, such as a distinct type or a Box | Opened, and adds nothing | What it holds |
 | An integer, a Decimal or a Bool | One value | As a program prints it, never rounded |
 | A float | One value | Rounded (below): `0.333333` |
-| A text or a character | One value | Quoted and escaped as in JSON |
+| A text or a character | One value | Quoted and escaped as in JSON (below) |
 | A tuple, a set or a variant | One value | `(3, 0.5)`, `{1, 2}`, `narrow`, `mixed(0.5, "H1")` |
 | A closed value (below), such as a date | One value | As it prints, or `(hidden)` if it can't be printed |
 
@@ -68,6 +68,16 @@ A position or a key that only one recipe has is one change, whose other side is 
 - **Lent private fields are shown like any other,** so whoever reads a sheet sees them. A record's or a variant's own way of printing isn't used, since it may leave out a tint.
 - **A closed value is listed whenever it differs, even if both sides read alike,** as in `key: (hidden) -> (hidden)`. The same goes for a whole value that holds one, and two closed keys can give the same place. A closed record counts as printable only if it has an `is Shown` line.
 - In a record that holds itself, memory grows with the square of the depth. A chain of 10,000 takes about 240 MB.
+
+### How texts are escaped
+Texts are compared exactly, so a pasted hard space costs a flush. A sheet shows why: `"RAL 9010" -> "RAL\u00a09010"`. A text or a character is escaped wherever it's shown, even in a key or a whole value, but not inside a closed one. It reads back as JSON to exactly the recipe's text.
+
+- JSON's own escapes, such as `\n` and `\"`, come first.
+- Any other character is escaped unless it's a letter, a mark, a number, punctuation, a symbol or the ordinary space. So is any that Unicode calls default ignorable.
+- If a text isn't in Unicode's composed form (NFC), all of its characters outside ASCII are escaped: `"café" -> "cafe\u0301"`.
+- Those escapes are `\u` and four lowercase hex digits, and there are two for a character above U+FFFF.
+
+**Letters that merely resemble each other aren't escaped,** so a change from a Latin A to a Cyrillic one still looks like no change.
 
 ### How floats are rounded
 An F64 or an F32 is rounded to six significant digits wherever it's shown, even inside a whole value, but not inside a closed one. A `Change` has the same texts that are printed. Floats are still compared exactly, so rounding never adds or removes a step or a change.
@@ -169,5 +179,6 @@ That's just the arithmetic on the digits. Getting them from the float, and writi
 - The recipes that are refused. Those checks run as your program is built, and nothing is checked at run time.
 - For other types of recipe, that each refill or adjustment on a sheet has a change. For all but Robot, the changes' places and order, and that each difference is listed just once. One recipe with lists, a map, a set and optionals is compared with a plain model on generated values.
 - How values are shown, and that an old and a new value never read alike unless a closed value differs.
+- A text's escapes, and that it reads back as JSON. Those are compared with a plain model for every character, and on generated texts.
 - A float's rounded text, which is compared with rounding by hand on generated floats and at every scale, and which floats are shown in full.
 - How steps and sheets print.

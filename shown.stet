@@ -2,6 +2,7 @@
 // together with these.
 
 import json
+import unicode
 
 // How a value with no parts to go through is shown.
 pub trait Printed {
@@ -79,9 +80,31 @@ u64 is Integer {
   fn widened(self) -> i128 { self }
 }
 
-fn quoted(text: Str) -> Text { on_one_line(json.quote(text)) }
+// Quotes a text as JSON does, and also escapes whatever could make it look like another text.
+fn quoted(text: Str) -> Text {
+  is_composed = text.is_ascii() or unicode.nfc(text) == text
 
-// Escapes each of Unicode's line breaks in JSON's way. `json.quote` leaves the last three alone.
+  var line = ""
+  for char in json.quote(text).chars {
+    if ' ' <= char <= '~' or (is_composed and is_visible(char)) {
+      line.push_char(char)
+    } else {
+      line.add(escaped(char))
+    }
+  }
+
+  line
+}
+
+fn is_visible(char: Char) -> Bool {
+  unicode.is_printable(char) and not unicode.is_default_ignorable(char)
+}
+
+fn escaped(char: Char) -> Text {
+  "{char}".to_utf16().map(unit => `\u` + Int(unit).hex(4)).join("")
+}
+
+// Escapes each of Unicode's line breaks in JSON's way.
 fn on_one_line(text: Str) -> Text {
   var line = ""
   for char in text.chars {
@@ -89,7 +112,7 @@ fn on_one_line(text: Str) -> Text {
       '\n' => line.add(`\n`)
       '\r' => line.add(`\r`)
       '\u{c}' => line.add(`\f`)
-      '\u{b}' | '\u{85}' | '\u{2028}' | '\u{2029}' => line.add(`\u` + Int(char).hex(4))
+      '\u{b}' | '\u{85}' | '\u{2028}' | '\u{2029}' => line.add(escaped(char))
       else => line.push_char(char)
     }
   }
