@@ -1,8 +1,8 @@
 // Stet's own values that have public parts, but that a supervisor reads as one.
 
 import addr { Addr }
-import big { Integer }
-import changeover { Recipe }
+import big { Integer, Nat }
+import changeover { Recipe, Value }
 import time
 import uuid { Uuid }
 import zone { LocalTime }
@@ -48,4 +48,51 @@ test "a UUID, a local time, an IP address and a big number are each one value" {
     adjust: ends
       ends: none -> 2027-01-08T06:00:00
     `
+}
+
+data Only<T> { value: T }
+
+Only<T: Value> is Recipe {}
+
+fn changes<T: Value>(take current: T, take next: T) -> List<Text> {
+  sheet = changeover.sheet(Only<T> { value: current }, Only<T> { value: next })
+  sheet.steps.flat_map(entry => entry.changes.map(change => "{change}"))
+}
+
+// However the two are held, each is one value that's shown as it prints.
+fn expect_as_printed<T: Value + Shown + Key + Copy + Owned>(a: T, b: T) {
+  expect changes(a, a).is_empty()
+  if a == b { return }
+
+  expect "{a}" != "{b}"
+  expect changes(a, b) == ["value: {a} -> {b}"]
+  expect changes<T?>(a, b) == ["value: {a} -> {b}"]
+  expect changes<T?>(none, b) == ["value: none -> {b}"]
+  expect changes(Box.of(a), Box.of(b)) == ["value: {a} -> {b}"]
+  expect changes<List<T>>([a], [b, a]) == ["value[0]: {a} -> {b}", "value[1]: (absent) -> {a}"]
+  expect changes((a, 1), (b, 1)) == ["value: ({a}, 1) -> ({b}, 1)"]
+  expect changes(Set.of([a]), Set.of([b])) == ["value: \{{a}} -> \{{b}}"]
+  expect changes(Map.of_pairs([(a, a)]), Map.of_pairs([(a, b)])) == ["value[{a}]: {a} -> {b}"]
+}
+
+test "any UUID is shown as it prints" (a: Uuid, b: Uuid) { expect_as_printed(a, b) }
+test "so is any local time" (a: LocalTime, b: LocalTime) { expect_as_printed(a, b) }
+test "so is any IP address" (a: Addr, b: Addr) { expect_as_printed(a, b) }
+test "so is any big number" (a: Integer, b: Integer) { expect_as_printed(a, b) }
+test "so is any big number with no sign" (a: Nat, b: Nat) { expect_as_printed(a, b) }
+
+test "values that could be taken for each other read differently" {
+  night = january(7, 22)
+  huge = Nat.from_u64(10).pow(big.max_decimal_digits * 2)
+
+  expect_as_printed(night, night.plus(1ms) else panic("it's in range"))
+  expect_as_printed(Addr.v4(0xc0a8_0101), Addr.v6(0, each(0xc0a8_0101, 0xffff_c0a8_0101)))
+  expect_as_printed(huge, huge.add(Nat.from_u64(1)))
+}
+
+test "a record that holds one is still opened" {
+  current = addr.Endpoint { address: :v4(0x0a00_0001), port: 80 }
+  next = addr.Endpoint { address: :v6(0, 1), port: 81 }
+
+  expect changes(current, next) == ["value.address: 10.0.0.1 -> ::1", "value.port: 80 -> 81"]
 }
