@@ -27,12 +27,12 @@ None.
 - A field of a refined or distinct type, a Box, a Frozen or a `read T` isn't itself a recipe, even if that's all it holds. So if it holds one, it needs a mark.
 - On a sheet, an optional whose value would read as `none` is `some(none)`, and so on for `some(some(none))`, to keep rule 8.
 - A sheet's lines never break. So any line break in what a closed value prints is escaped as it is in a text. Nothing else in there is.
-- Stet's dates, times and durations are shown as they print and are never opened, even those whose fields are public. A Url can't be printed, so it's `(hidden)`.
+- Stet's dates, times and durations are shown as they print and are never opened, even those whose fields are public. So are its UUIDs, IP addresses and big whole numbers, though a record that holds one, such as an `addr.Endpoint`, is opened. A Url can't be printed, so it's `(hidden)`.
 - A vendor's record that skips a field, and has no `is Shown` line, is `(hidden)`.
 - A float on a sheet is rounded to six significant digits, or to a whole number if it has more than six before the point. The digits that it prints with are what's rounded, and a half goes away from zero.
 - If a change's two sides would then read alike, the floats that differ between them aren't rounded, to keep rule 8. Any other float in that change still is, and so is every float in a whole value that reads differently anyway.
 - A Decimal is shown with all of its places, and an index as its number. A Decimal's or a wrapper's own way of printing isn't used.
-- A key counts as an integer if it's an integer, an index or a wrapper of one. A Decimal or an optional doesn't.
+- A key counts as an integer if it's an integer, an index or a wrapper of one. A Decimal, a big whole number or an optional doesn't.
 - Closed keys that read alike go in the order of their values or changes, so the order that they were put in never shows.
 - A variant's values are shown without their names. An empty record is `Idle {}`, and an empty set or map is `{}`.
 - A printed sheet has no line break after its last line.

@@ -61,7 +61,8 @@ A place begins with the field's name as the step gives it, and goes down to what
 | A float | One value | Rounded (below): `0.333333` |
 | A text or a character | One value | Quoted and escaped as in JSON (below) |
 | A tuple, a set or a variant | One value | `(3, 0.5)`, `{1, 2}`, `narrow`, `mixed(0.5, "H1")` |
-| A closed value (below), such as a date | One value | As it prints, or `(hidden)` if it can't be printed |
+| A date, a time, a local date and time, a UUID, an IP address, a `big.Nat` or a `big.Integer` | One value | As it prints |
+| A closed value (below), such as a Url | One value | As it prints, or `(hidden)` if it can't be printed |
 
 A position or a key that only one recipe has is one change, whose other side is `(absent)`. Keys and a set's members go in rising order if they're integers, and otherwise by the bytes of their shown text. NOTES.md has the finer points.
 

@@ -4,10 +4,14 @@
 // would differ from itself. The NaN may be deep inside a field, beside something that really did
 // change, so this goes through the field's parts.
 
+import addr
+import big
 import bitset { BitSet }
 import sorted { SortedMap, SortedSet }
 import time
 import type_parts { Array, Optional, Read, Refused, Slice }
+import uuid
+import zone
 import ./changeover { MaybeRecipe, Recipe }
 import ./origins
 import ./rounding { rounded }
@@ -352,19 +356,24 @@ fn item_changes<T: Value>(items: [T], others: [T], place: Str) -> List<Change> {
 // is built, so this builds it and compares nothing.
 pub fn check_type<T: Value>() { _ = are_same<T>([], []) }
 
-// These have public fields, but a supervisor reads each as one value, like Stet's other times. So
-// this block has to come before the one for records.
-every Time is Value {
+// These have public parts, but a supervisor reads each as one value, and it prints in full. So this
+// block has to come before those for records and variants.
+every OneValue is Value {
   fn is_same(self, other: Self) -> Bool { self == other }
   fn sheet_text(self, _beside: read Self?) -> Text { "{self}" }
 }
 
-trait Time: Equal + Shown {}
+trait OneValue: Equal + Shown {}
 
-time.Date is Time
-time.YearMonth is Time
-time.TimeOfDay is Time
-time.NanoDuration is Time
+time.Date is OneValue
+time.YearMonth is OneValue
+time.TimeOfDay is OneValue
+time.NanoDuration is OneValue
+zone.LocalTime is OneValue
+uuid.Uuid is OneValue
+addr.Addr is OneValue
+big.Nat is OneValue
+big.Integer is OneValue
 
 every record of Value is Value {
   // This is worked out for each record as the program is built, so a refusal stops the build.
