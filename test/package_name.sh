@@ -100,3 +100,12 @@ for kind in "$bell" "$private_bell" "$generic_bell"; do
   start_program "$newer" shop/changeover --with-its shop/changeover
   expect_no_missed_flush shop/changeover
 done
+
+# `stet publish` tries this package out as author/changeover. That has to pass, and yet no recipe
+# can be written under that name.
+cd "$newer"
+stet publish "$scratch/site" changeover 1.0 > build.log 2>&1 || { cat build.log; exit 1; }
+
+echo "$bell" | write_vendor author/changeover
+start_program "$package" shop/changeover
+echo "$coat" | expect_refusal 'deps/vendor.bells/bells.stet:4:1: error: refused' 'coat(1)'
