@@ -28,14 +28,16 @@ $head
 pub data Coat { head: Head }
 pub Coat is Recipe { may read }
 END
-echo 'import plant' | expect_refusal "Head doesn't lend its contents" 'plant.Coat { head: plant.head(1) }'
+echo 'import plant' | expect_refusal "Head doesn't lend its contents" \
+  'plant.Coat { head: plant.head(1) }'
 
 write_module plant/plant <<END
 $mix
 pub data Coat { mix: Mix }
 pub Coat is Recipe { may read; mix as :wetted }
 END
-echo 'import plant' | expect_refusal "Mix doesn't lend its contents" 'plant.Coat { mix: plant.mix(1) }'
+echo 'import plant' | expect_refusal "Mix doesn't lend its contents" \
+  'plant.Coat { mix: plant.mix(1) }'
 
 # A safe string's text can't be read, so a sheet couldn't show it.
 keep_text="ColorCode is a safe string, whose text a sheet can't show. Keep the text itself in the recipe."
@@ -81,7 +83,10 @@ END
   done
 done
 
-expect_refusal_of_each "$keep_text" "$(holders_of ColorCode | grep -v -e SortedSet -e 'SortedMap<Color')" <<'END'
+# It's refused however it's held. A safe string has no order, so it can't be a sorted key.
+holders=$(holders_of ColorCode | grep -v -e SortedSet -e 'SortedMap<ColorCode')
+
+expect_refusal_of_each "$keep_text" "$holders" <<'END'
 type ColorCode { text: Text }
 ColorCode is SafeString
 END
