@@ -131,7 +131,7 @@ A generic recipe is only checked where `steps` is called on it, or another recip
 ### A vendor's recipes
 A vendor's marks are only seen if you both use one copy of this package. That's so if you both added it as `shop/changeover`, even in different versions. A copy under any other name stops the build, and so does the second copy that `stet add --with-its` makes. The vendor is told what to do at its recipe's line. You only see that the file `must_be_added_as/shop/changeover.stet` was refused. Ask the vendor to add the package again under that name, or leave out `--with-its`.
 
-**The limit is that each copy can only check its own name.** A vendor's marks are still ignored if its copy has another name and is too old to have that file, or if you've pasted these source files into the top of your project. So check that your package.stet lists this package just once, as `shop/changeover`.
+**The limit is that each copy can only check its own name.** A vendor's marks are still ignored if its copy has another name and is too old to have that file, or if you've pasted these source files into the top of your project. So are a generic recipe's under the name `author/changeover`, which `stet publish` needs for its trial. So check that your package.stet lists this package just once, as `shop/changeover`.
 
 ## What's proved
 The package first finds which fields are wetted and what differs in them, and then builds the steps and the sheet from what it found. The building is proved for every recipe. **The finding is proved for three sample recipes, and is only tested for yours.** To prove a rule for a recipe of your own, put a claim on your function that calls `steps`.

@@ -101,10 +101,10 @@ for kind in "$bell" "$private_bell" "$generic_bell"; do
   expect_no_missed_flush shop/changeover
 done
 
-# `stet publish` tries this package out as author/changeover. That has to pass, and yet no recipe
-# can be written under that name.
-cd "$newer"
-stet publish "$scratch/site" changeover 1.0 > build.log 2>&1 || { cat build.log; exit 1; }
+# `stet publish` tries this package out as author/changeover (slow/publish.sh). That has to pass,
+# and yet a recipe under that name is refused.
+start_project "$scratch/program"
+stet add "$package" author/changeover > add.log 2>&1 || { cat add.log; exit 1; }
 
 echo "$bell" | write_vendor author/changeover
 start_program "$package" shop/changeover

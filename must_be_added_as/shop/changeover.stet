@@ -7,18 +7,26 @@
 import type_parts { Refused }
 
 // This is worked out in any program that has this copy, even if all its recipes are generic.
-pub const checked: () = refuse_other_names()
+pub const checked: () = refuse_unless_publishing()
+
+// `stet publish` tries the package out under this name, in a program that has no recipes.
+fn refuse_unless_publishing() fails Refused {
+  if own_name() != "author/changeover" { refuse_other_names() }
+}
 
 pub fn refuse_other_names() fails Refused {
-  // It's "./" in this package's own project.
-  package = full_name_of<Here>().trim_suffix("must_be_added_as/shop/changeover.Here")
-  if package is not "shop/changeover/" | "./" {
+  if own_name() is not "shop/changeover" | "." {
     fail Refused {
-      message: "This package was added as {package.trim_suffix("/")}, so a project that has it "
+      message: "This package was added as {own_name()}, so a project that has it "
         + "under another name would ignore these marks. "
         + "Add it with `stet add PATH shop/changeover`, and import it by that name.",
     }
   }
+}
+
+// This is "." in the package's own project.
+fn own_name() -> Text {
+  full_name_of<Here>().trim_suffix("/must_be_added_as/shop/changeover.Here")
 }
 
 data Here {}
