@@ -34,6 +34,14 @@ data Coat { flow: Int, color: Int = 0 }
 Coat is changeover.Recipe { may read; skip color }
 END
 
+# Of two faults, a skipped field is the one that's reported, though the other's field comes first.
+expect_refusal 'Coat skips color, so a change to it would be in no step.' 'Coat {}' <<'END'
+data Bell { hose_set: Int }
+Bell is changeover.Recipe { may read; hose_set as :wetted }
+data Coat { bells: List<Bell> = [], color: Int = 0 }
+Coat is changeover.Recipe { may read; skip color }
+END
+
 # A record inside a field can't leave out a part either, however deep it is.
 for holder in 'Paint' 'List<(Int, Paint?)>'; do
   expect_refusal 'Paint skips tint' 'coat()' <<END
@@ -494,6 +502,18 @@ fn coat(n: Int) -> Coat {
     remark: if n == 2 { Note("none") } else { none }, link: "https://example.com/{n}",
     lot: Lot { number: n } }
 }
+END
+
+# Each of Unicode's line breaks is escaped in what it prints, and a quote or a hard space isn't.
+hard_space=$(printf '\302\240')
+
+expect_sheet 'adjust: label
+  label: a\u2028b\u0085c -> a\fb\u000b"c"'"$hard_space" \
+  'Coat { label: Note("a\u{2028}b\u{85}c") }' \
+  'Coat { label: Note("a\u{c}b\u{b}\"c\"\u{a0}") }' <<'END'
+import vendor/paints { Note }
+data Coat { label: Note }
+Coat is changeover.Recipe { may read }
 END
 
 # Closed keys that read alike are each listed, and the order that they were put in doesn't show.

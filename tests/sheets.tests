@@ -1,4 +1,6 @@
+import big { Nat }
 import changeover { Change, Recipe }
+import sorted { SortedMap }
 
 const nan = 0.0 / 0.0
 
@@ -122,6 +124,48 @@ test "keys and members are in order, however they were put in" {
     adjust: zones
       zones["hood"].air: 2 -> 3
       zones["roof"].flow: 1 -> 4
+    `
+}
+
+type Dose = Decimal(1)
+data Stock { lots: Set<Nat> = Set(), doses: Set<Dose> = Set(), valves: Set<Int?> = Set() }
+
+Stock is Recipe {}
+
+test "big numbers, decimals and optionals don't count as integers, and go by their text" {
+  next = Stock {
+    lots: Set.of([Nat.from_u64(9), Nat.from_u64(10)]),
+    doses: Set<Dose>.of([9.5, 10]),
+    valves: Set<Int?>.of([none, 9, 10]),
+  }
+
+  expect printed(Stock {}, next) == `
+    adjust: lots
+      lots: {} -> {10, 9}
+    adjust: doses
+      doses: {} -> {10.0, 9.5}
+    adjust: valves
+      valves: {} -> {10, 9, none}
+    `
+}
+
+data Zoned { zones: SortedMap<Text, F64> = SortedMap.new() }
+
+Zoned is Recipe { zones as :wetted }
+
+test "a sorted map's keys go by their escaped text, and not in its own order" {
+  var current = Zoned {}, next = Zoned {}
+  _ = current.zones.put("hoods", 1.0)
+  _ = current.zones.put("roof", 0.3)
+  _ = next.zones.put("hood\u{a0}", 2.0 / 3.0)
+  _ = next.zones.put("roof", 0.1 + 0.2)
+
+  expect printed(current, next) == `
+    full flush
+    refill: zones
+      zones["hood\u00a0"]: (absent) -> 0.666667
+      zones["hoods"]: 1 -> (absent)
+      zones["roof"]: 0.3 -> 0.30000000000000004
     `
 }
 
