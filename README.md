@@ -126,7 +126,7 @@ A generic recipe is only checked where `steps` is called on it, or another recip
 - a recipe in there isn't refused, and its marks are ignored.
 - a NaN in there counts as a change, even from a recipe to itself.
 
-**A record or a safe string in a subfolder of a `restricted` folder is taken for another package's,** since Stet names the two alike. If it doesn't lend its fields, it's closed and has those same limits, so it can hide a flush. Declare such types at the top of the restricted folder, where they're checked. Stet's own libraries are known by a list in origins.stet, and a closed record of one that isn't listed is refused.
+**A record or a safe string in a subfolder of a `restricted` folder is taken for another package's,** since Stet names the two alike. If it doesn't lend its fields, it's closed and has those same limits, so it can hide a flush. Declare such types at the top of the restricted folder, where they're checked. Stet's own libraries are known by a list in full_names.stet, and a closed record of one that isn't listed is refused.
 
 ### A vendor's recipes
 A vendor's marks are only seen if you both use one copy of this package. That's so if you both added it as `shop/changeover`, even in different versions. A copy under any other name stops the build, and so does the second copy that `stet add --with-its` makes. The vendor is told what to do at its recipe's line. You only see that the file `must_be_added_as/shop/changeover.stet` was refused. Ask the vendor to add the package again under that name, or leave out `--with-its`.

@@ -13,7 +13,7 @@ import type_parts { Array, Optional, Read, Refused, Slice }
 import uuid
 import zone
 import ./changeover { MaybeRecipe, Recipe }
-import ./origins
+import ./full_names
 import ./rounding { rounded }
 import ./sheets { Change }
 import ./shown { Label, Printed }
@@ -516,17 +516,17 @@ every other Whole is Value {
   fn refuse_hidden_contents() fails Refused {
     name = Self.facts.name
     full_name = Self.facts.full_name
-    is_programs_own = origins.is_programs_own(full_name)
+    is_programs_own = full_names.is_programs_own(full_name)
 
     // These two can hold any type of the program's, where it can be neither checked nor lent.
-    if full_name.starts_with("stored(") {
+    if full_names.is_stored_function(full_name) {
       fail Refused {
         message: "A stored function could hide a change in its arguments. "
           + "Keep the values themselves in the recipe.",
       }
     }
 
-    if not is_programs_own and takes_a_type(full_name) {
+    if not is_programs_own and full_names.takes_a_type(full_name) {
       fail Refused {
         message: "{name} is another package's closed record, and its contents could hide a change. "
           + "Keep the values themselves in the recipe.",
@@ -567,14 +567,6 @@ every other Whole is Value {
 
   fn sheet_text(self, _beside: read Self?) -> Text { @printed() }
   fn key_rank(self) -> i128 { @printed_rank() }
-}
-
-// A full name ends with its arguments, as in `vendor/paints.Ring<int,8>`. A number there is a size,
-// and anything else is a type.
-fn takes_a_type(full_name: Str) -> Bool {
-  (_, rest) = full_name.cut('<')
-  arguments = rest else return false
-  arguments.trim_suffix(">").split(',').any(argument => argument.to_int() is none)
 }
 
 // A block can't ask for a built-in trait, so this stands for Equal.

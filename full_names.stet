@@ -1,10 +1,22 @@
-// Tells the program's own types from other packages', by their full names. Those look like this:
+// Reads what a type's full name says about it, which Stet has no other way to ask. Full names look
+// like this:
 //
-//     ./plant/heads.Head       the program's, or a trusted folder's
-//     plant/heads.Head         a restricted folder's
-//     html/html.Tag            one of Stet's libraries'
-//     vendor/bells/bells.Bell  an added package's
-//     int                      built in
+//     ./plant/heads.Head              the program's, or a trusted folder's
+//     plant/heads.Head                a restricted folder's
+//     html/html.Tag                   one of Stet's libraries'
+//     vendor/bells/bells.Bell         an added package's
+//     vendor/bells/bells.Ring<int,8>  one that takes a type and a size
+//     int                             built in
+//     stored(…)                       a stored function
+
+pub fn is_stored_function(full_name: Str) -> Bool { full_name.starts_with("stored(") }
+
+// An argument that's a number is a size, and any other is a type.
+pub fn takes_a_type(full_name: Str) -> Bool {
+  (_path, rest) = full_name.cut('<')
+  arguments = rest else return false
+  arguments.trim_suffix(">").split(',').any(argument => argument.to_int() is none)
+}
 
 // A type in a subfolder of a restricted folder is named just as an added package's is, so it's
 // taken for one. README.md gives that limit.
