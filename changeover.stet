@@ -6,8 +6,8 @@ pub module
 must be proved
 
 import type_parts { Refused }
-import ./must_be_added_as/shop/changeover as naming
 import ./plan { Field }
+import ./refusals
 import ./sheets { FieldChanges }
 import ./values
 
@@ -54,38 +54,20 @@ pub trait Recipe reads {
 
 every record of Value is Recipe {
   // This is worked out for each recipe as the program is built, so a refusal stops the build.
-  checked = refuse_hidden_changes()
+  checked = check()
 
-  // Refuses a type whose changeovers could silently leave out a flush or a field.
-  fn refuse_hidden_changes() fails Refused {
-    naming.refuse_other_names()  // From here, its words are shown to the recipe's author.
-
+  // refusals.stet lists these, and says why their order matters and why each `fail` is here.
+  fn check() fails Refused {
     recipe = Self.facts.name
-    if Self.facts.is_tuple {
-      fail Refused { message: "A tuple can't be a recipe, since its fields have no names." }
-    }
-
-    if not Self.facts.has_line {
-      fail Refused {
-        message: "{recipe} doesn't say which of its fields are wetted. "
-          + "Write a line such as `{recipe} is Recipe \{ may read; color as :wetted }`.",
-      }
-    }
-
-    if Self.facts.skipped.first() is some(name) {
-      fail Refused { message: "{recipe} skips {name}, so a change to it would be in no step." }
-    }
+    refusals.check_package_name()
+    if Self.facts.is_tuple { fail refusals.tuple_as_recipe() }
+    if not Self.facts.has_line { fail refusals.no_recipe_line(recipe) }
+    refusals.check_skips(recipe, Self.facts.skipped)
 
     for part<F> in Self {
       values.check_type<F>()
       if part.note is none and not F.is_recipe and F.facts.leads_to<Recipe>() {
-        fail Refused {
-          message: "{recipe}.{part.name} holds another recipe, whose marks would be ignored. "
-            + "Marks only count in a recipe that's directly a field of another. "
-            + "So give it a field of its own, write an `is Recipe` line for each record that "
-            + "holds it, or mark {part.name} as wetted.",
-          at: part.place,
-        }
+        fail refusals.ignored_marks(recipe, part.name, part.place)
       }
     }
   }

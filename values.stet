@@ -9,11 +9,11 @@ import big
 import bitset { BitSet }
 import sorted { SortedMap, SortedSet }
 import time
-import type_parts { Array, Optional, Read, Refused, Slice }
+import type_parts { Array, Optional, Read, Slice }
 import uuid
 import zone
 import ./changeover { MaybeRecipe, Recipe }
-import ./full_names
+import ./refusals { OpaqueFacts }
 import ./rounding { rounded }
 import ./sheets { Change }
 import ./shown { Label, Printed }
@@ -268,8 +268,8 @@ proof fn counts_keys<K: Key, V>(map: Map<K, V>, larger: Map<K, V>) {
   }
 }
 
-// These three have their own `equals`, which would be refused below. Theirs can be trusted, since
-// it only leaves out how the items are stored.
+// These three have their own `equals`, which refusals.stet would refuse. Theirs can be trusted,
+// since it only leaves out how the items are stored.
 BitSet is Value {
   fn is_same(self, other: Self) -> Bool { self == other }
   fn sheet_text(self, _beside: read Self?) -> Text {
@@ -377,15 +377,7 @@ big.Integer is OneValue
 
 every record of Value is Value {
   // This is worked out for each record as the program is built, so a refusal stops the build.
-  const checked: () = refuse_skipped_fields()
-
-  fn refuse_skipped_fields() fails Refused {
-    if Self.facts.skipped.first() is some(name) {
-      fail Refused {
-        message: "{Self.facts.name} skips {name}, so a change to it would be in no step.",
-      }
-    }
-  }
+  const checked: () = refusals.check_skips(Self.facts.name, Self.facts.skipped)
 
   fn is_same(self, other: Self) -> Bool {
     // A block's own constant, or a generic recipe's, is only worked out if some code names it.
@@ -511,54 +503,12 @@ every Index is Value {
 
 // What's left has no parts to go through, such as an integer, a text or a type with private fields.
 every other Whole is Value {
-  const checked: () = refuse_hidden_contents()
-
-  fn refuse_hidden_contents() fails Refused {
-    name = Self.facts.name
-    full_name = Self.facts.full_name
-    is_programs_own = full_names.is_programs_own(full_name)
-
-    // These two can hold any type of the program's, where it can be neither checked nor lent.
-    if full_names.is_stored_function(full_name) {
-      fail Refused {
-        message: "A stored function could hide a change in its arguments. "
-          + "Keep the values themselves in the recipe.",
-      }
-    }
-
-    if not is_programs_own and full_names.takes_a_type(full_name) {
-      fail Refused {
-        message: "{name} is another package's closed record, and its contents could hide a change. "
-          + "Keep the values themselves in the recipe.",
-      }
-    }
-
-    // No line can lend a safe string's text, and its own way of printing may leave out a part.
-    if is_programs_own and Self.facts.has_line<SafeString>() {
-      fail Refused {
-        message: "{name} is a safe string, whose text a sheet can't show. "
-          + "Keep the text itself in the recipe.",
-      }
-    }
-
-    // A bare `is Equal` compares every field, and doesn't count as a line here.
-    if Self.facts.has_line<Equal>() {
-      fail Refused {
-        message: "{name} has its own `equals`, which could hide a change. "
-          + "Lend its fields with `{name} is Value \{ may read }`, or keep its contents in a record.",
-      }
-    }
-
-    // Nothing in a closed type can be checked, so it could hold a recipe, a NaN or a type with its
-    // own `equals`. Another package's that takes no type is let through, as a date is, since only
-    // that package could lend it.
-    if is_programs_own {
-      fail Refused {
-        message: "{name} doesn't lend its contents, which could hide a change. "
-          + "Write `{name} is Value \{ may read }` in its module.",
-      }
-    }
-  }
+  const checked: () = refusals.check_opaque(OpaqueFacts {
+    name: Self.facts.name,
+    full_name: Self.facts.full_name,
+    is_safe_string: Self.facts.has_line<SafeString>(),
+    has_own_equals: Self.facts.has_line<Equal>(),  // A bare `is Equal` doesn't count as a line.
+  })
 
   fn is_same(self, other: Self) -> Bool {
     _ = checked

@@ -42,6 +42,21 @@ data Coat { bells: List<Bell> = [], color: Int = 0 }
 Coat is changeover.Recipe { may read; skip color }
 END
 
+# A fault in a field's type doesn't hide a missing line, or an earlier field's ignored marks.
+expect_refusal "Coat doesn't say which of its fields are wetted" 'Coat {}' <<'END'
+data Paint { base: Int, tint: Int = 0 }
+Paint is changeover.Value { may read; skip tint }
+data Coat { paint: Paint? = none }
+END
+
+expect_refusal 'Coat.bells holds another recipe' 'Coat {}' <<'END'
+data Bell { hose_set: Int }
+Bell is changeover.Recipe { may read; hose_set as :wetted }
+type Mix { ratio: F64 }
+data Coat { bells: List<Bell> = [], mix: Mix? = none }
+Coat is changeover.Recipe { may read }
+END
+
 # A record inside a field can't leave out a part either, however deep it is.
 for holder in 'Paint' 'List<(Int, Paint?)>'; do
   expect_refusal 'Paint skips tint' 'coat()' <<END
