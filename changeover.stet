@@ -34,8 +34,7 @@ pub type Mark = wetted
 pub trait Recipe reads {
   note Mark
 
-  // A trait's constant is worked out for each line that isn't generic, even if nothing calls
-  // `steps`. So a package of recipes is checked by its author, who can still lend its records.
+  // This stops the build if the recipe is refused. refusals.stet says how.
   internal const checked: ()
 
   // Returns an entry for each field, in the order that they're declared. An inner recipe with no
@@ -53,7 +52,6 @@ pub trait Recipe reads {
 }
 
 every record of Value is Recipe {
-  // This is worked out for each recipe as the program is built, so a refusal stops the build.
   checked = check()
 
   // refusals.stet lists these, and says why their order matters and why each `fail` is here.
@@ -73,7 +71,7 @@ every record of Value is Recipe {
   }
 
   fn compare_fields(self, other: Self, prefix: Str) -> List<Field> {
-    _ = Self.checked  // A generic recipe, or a type with no line, is only checked if it's named.
+    _ = Self.checked  // This stops a bad recipe from building (refusals.stet).
 
     var fields = List<Field>()
     for part<F> in Self {

@@ -1,7 +1,8 @@
 // Says what's refused, and in what words. A type is refused if a changeover could silently leave
 // out a change in it.
 //
-// A recipe is refused, in this order, if:
+// ## What's checked, and in what order
+// A recipe is refused if:
 //
 //     this package was added under another name    check_package_name
 //     it's a tuple                                 tuple_as_recipe
@@ -19,6 +20,27 @@
 // Three of the recipe's refusals are just words here, and its own `check` fails with them. Stet
 // drops the code after a `fail` that it sees is certain. If a helper failed, the recipe's check
 // would go on to name its fields' types, and a fault in one of those would hide the recipe's own.
+//
+// ## How a refusal stops the build
+// Constants are worked out as a program is built, and one that fails with `Refused` stops it. So
+// each check is the value of a constant of type (), and costs nothing at run time:
+//
+//     checked           for each recipe
+//     skips_checked     for each record in a recipe
+//     contents_checked  for each type in a recipe that can't be opened
+//     name_checked      once, for this copy of the package
+//
+// Stet works out `name_checked` unasked, and `checked` for each `is Recipe` line that isn't
+// generic. So a package of recipes is checked by its author, who can still lend its records. In
+// every other case, a constant is only worked out if some code that's built names it. That's the
+// job of these lines, which do nothing when they run. Without one, a bad recipe would build.
+//
+//     _ = Self.checked            in `compare_fields`, for a generic recipe or a type with no line
+//     _ = Self.checked_as_recipe  in a record's `is_same`, for a generic recipe in a marked field
+//     _ = skips_checked           in a record's `is_same`
+//     _ = contents_checked        in the `is_same` of a type that can't be opened
+//     check_type<T>()             for a key, or a recipe's field, since no other code may build
+//                                 its `is_same`
 
 import type_parts { Place, Refused }
 import ./full_names

@@ -352,8 +352,7 @@ fn item_changes<T: Value>(items: [T], others: [T], place: Str) -> List<Change> {
   changes
 }
 
-// Stops the build if T, or a type inside it, is refused. A type is only checked where its `is_same`
-// is built, so this builds it and compares nothing.
+// Stops the build if T, or a type inside it, is refused (refusals.stet). It compares nothing.
 pub fn check_type<T: Value>() { _ = are_same<T>([], []) }
 
 // These have public parts, but a supervisor reads each as one value, and it prints in full. So this
@@ -376,12 +375,11 @@ big.Nat is OneValue
 big.Integer is OneValue
 
 every record of Value is Value {
-  // This is worked out for each record as the program is built, so a refusal stops the build.
-  const checked: () = refusals.check_skips(Self.facts.name, Self.facts.skipped)
+  const skips_checked: () = refusals.check_skips(Self.facts.name, Self.facts.skipped)
 
   fn is_same(self, other: Self) -> Bool {
-    // A block's own constant, or a generic recipe's, is only worked out if some code names it.
-    _ = checked
+    // These stop a bad record from building (refusals.stet).
+    _ = skips_checked
     _ = Self.checked_as_recipe
 
     for part<F> in Self {
@@ -502,8 +500,8 @@ every Index is Value {
 }
 
 // What's left has no parts to go through, such as an integer, a text or a type with private fields.
-every other Whole is Value {
-  const checked: () = refusals.check_opaque(OpaqueFacts {
+every other Comparable is Value {
+  const contents_checked: () = refusals.check_opaque(OpaqueFacts {
     name: Self.facts.name,
     full_name: Self.facts.full_name,
     is_safe_string: Self.facts.has_line<SafeString>(),
@@ -511,7 +509,7 @@ every other Whole is Value {
   })
 
   fn is_same(self, other: Self) -> Bool {
-    _ = checked
+    _ = contents_checked  // This stops a bad type from building (refusals.stet).
     self == other
   }
 
@@ -519,7 +517,7 @@ every other Whole is Value {
   fn key_rank(self) -> i128 { @printed_rank() }
 }
 
-// A block can't ask for a built-in trait, so this stands for Equal.
-pub trait Whole: Equal + Printed {}
+// Any type that has `==`. A block can't ask for a built-in trait, so this stands for Equal.
+pub trait Comparable: Equal + Printed {}
 
-every other type is Whole {}
+every other type is Comparable {}

@@ -6,11 +6,11 @@
 
 import type_parts { Refused }
 
-// This is worked out in any program that has this copy, even if all its recipes are generic.
-pub const checked: () = refuse_unless_publishing()
+// This stops any program that has this copy, even if all its recipes are generic (refusals.stet).
+pub const name_checked: () = refuse_other_names_unless_publishing()
 
-// `stet publish` tries the package out under this name, in a program that has no recipes.
-fn refuse_unless_publishing() fails Refused {
+// `stet publish` tries the package out as author/changeover, in a program that has no recipes.
+fn refuse_other_names_unless_publishing() fails Refused {
   if own_name() != "author/changeover" { refuse_other_names() }
 }
 
