@@ -1,8 +1,11 @@
-// Decides whether a field has the same value in two recipes, and finds its changes for a sheet.
+// Value is what the package needs of anything that a recipe holds: whether two are the same, how a
+// sheet shows one, and what changes between two. Those are one trait so that one line of a user's
+// lends a record's fields to all three.
 //
-// Being the same is `==`, except that a NaN is the same as a NaN. By `==`, a recipe that held one
-// would differ from itself. The NaN may be deep inside a field, beside something that really did
-// change, so this goes through the field's parts.
+// This file has the trait, floats, borrows and optionals. Its parts have the other kinds of type.
+// shown.stet has the forms that values are written in, and refusals.stet says what's refused.
+
+part values/lists, values/maps, values/shapes
 
 import addr
 import big
@@ -66,6 +69,11 @@ fn entry_changes<T: Value>(current: read T?, next: read T?, place: Str) -> List<
   }
 }
 
+// Stops the build if T, or a type inside it, is refused (refusals.stet). It compares nothing.
+pub fn check_type<T: Value>() { _ = are_same<T>([], []) }
+
+// Floats are the reason that fields aren't just compared by `==`, by which a recipe that held a NaN
+// would differ from itself. A NaN may be deep inside a field, beside something that did change.
 F64 is Value {
   fn is_same(self, other: F64) -> Bool {
     // `identical` takes all NaNs as one value, and tells every other float apart.
@@ -89,72 +97,6 @@ F32 is Value {
   // `F64(self)` would have digits that this doesn't print with.
   fn sheet_text(self, beside: read F32?) -> Text {
     @shortest_f64().sheet_text(beside?.shortest_f64())
-  }
-}
-
-List<T: Value> is Value {
-  fn is_same(self, other: Self) -> Bool { are_same(self, other) }
-  fn sheet_text(self, beside: read Self?) -> Text { items_text(self, beside) }
-
-  fn sheet_changes(self, other: Self, place: Str) -> List<Change> {
-    item_changes(self, other, place)
-  }
-}
-
-Array<T: Value, n> is Value {
-  fn is_same(self, other: Self) -> Bool { are_same(self, other) }
-  fn sheet_text(self, beside: read Self?) -> Text { items_text(self, beside) }
-
-  fn sheet_changes(self, other: Self, place: Str) -> List<Change> {
-    item_changes(self, other, place)
-  }
-}
-
-Slice<T: Value> is Value {
-  fn is_same(self, other: Self) -> Bool { are_same(self, other) }
-  fn sheet_text(self, beside: read Self?) -> Text { items_text(self, beside) }
-
-  fn sheet_changes(self, other: Self, place: Str) -> List<Change> {
-    item_changes(self, other, place)
-  }
-}
-
-Deque<T: Value> is Value {
-  fn is_same(self, other: Self) -> Bool {
-    claim result
-      == (@size == other.size and every at, item in @items() { item.is_same(other.items()[at]) })
-
-    if @size != other.size { return false }
-    for at, item in self {
-      if not item.is_same(other[at]) { return false }
-    }
-
-    true
-  }
-
-  fn sheet_text(self, beside: read Self?) -> Text {
-    var texts = List<Text>()
-    for at, item in self { texts.push(item.sheet_text(beside?.get(at))) }
-    shown.list(texts)
-  }
-
-  fn sheet_changes(self, other: Self, place: Str) -> List<Change> {
-    claim result.is_empty()
-      == (@size == other.size and every at in 0..@size {
-        @items()[at].sheet_changes(other.items()[at], "{place}[{at}]").is_empty()
-      })
-
-    var changes = List<Change>()
-    for at in 0..max(@size, other.size) {
-      invariant changes.is_empty()
-        == (at <= min(@size, other.size) and every done in 0..at {
-          @items()[done].sheet_changes(other.items()[done], "{place}[{done}]").is_empty()
-        })
-
-      changes.append(entry_changes<T>(@get(at), other.get(at), "{place}[{at}]"))
-    }
-
-    changes
   }
 }
 
@@ -184,340 +126,3 @@ Optional<T: Value> is Value {
     whole_change(self, other, place)
   }
 }
-
-// A key can't hold a float, so `==` is right for it. It has to be a Value all the same, and to pass
-// a Value's checks, since that is how a recipe that's held in a key is found.
-Set<K: Key + Value> is Value {
-  fn is_same(self, other: Self) -> Bool {
-    check_type<K>()
-    self == other
-  }
-
-  fn sheet_text(self, _beside: read Self?) -> Text { shown.set(@map(member => label(member))) }
-}
-
-Map<K: Key + Value, V: Value> is Value {
-  fn is_same(self, other: Self) -> Bool {
-    claim result == every key: K {
-      @has(key) == other.has(key) and if @has(key) { self[key].is_same(other[key]) }
-    }
-
-    check_type<K>()
-
-    // Only this map's keys are visited. The sizes rule out a key that's just in the other.
-    proof counts_keys(self, other)
-    proof counts_keys(other, self)
-    @size == other.size and @all((key, value) => other.get(key) is some(its) and value.is_same(its))
-  }
-
-  fn sheet_text(self, beside: read Self?) -> Text {
-    shown.map(@map((key, value) => (label(key), value.sheet_text(beside?.get(key)))))
-  }
-
-  fn sheet_changes(self, other: Self, place: Str) -> List<Change> {
-    claim result.is_empty() == every key: K {
-      @has(key) == other.has(key)
-        and if @has(key) {
-          self[key].sheet_changes(other[key], "{place}[{key.sheet_text(none)}]").is_empty()
-        }
-    }
-
-    var found = @map((key, value) => key_changes<K, V>(key, value, other.get(key), place))
-    found.append(other.filter_map((key, its) => {
-      if @has(key) { none } else { key_changes<K, V>(key, none, its, place) }
-    }))
-
-    in_key_order(found)
-  }
-}
-
-fn label<K: Value>(key: K) -> Label { Label { rank: key.key_rank(), text: key.sheet_text(none) } }
-
-type KeyChanges = (Label, List<Change>)
-
-fn key_changes<K: Value, V: Value>(
-  key: K,
-  current: read V?,
-  next: read V?,
-  map: Str,
-) -> KeyChanges {
-  name = label(key)
-  changes = entry_changes<V>(current, next, "{map}[{name.text}]")
-  (name, changes)
-}
-
-// Closed keys may read alike. Their changes then decide, so that the map's own order never shows.
-fn in_key_order(take found: List<KeyChanges>) -> List<Change> {
-  claim result.is_empty() == every entry in old found { entry.1.is_empty() }
-
-  found.retain(((_, changes)) => not changes.is_empty())
-  found.sort()
-  found.flat_map(((_, changes)) => changes)
-}
-
-proof fn counts_keys<K: Key, V>(map: Map<K, V>, larger: Map<K, V>) {
-  claim if every key, _ in map { larger.has(key) } {
-    map.size <= larger.size
-      and if map.size == larger.size {
-        every key, _ in larger { map.has(key) }
-      }
-  }
-
-  if every key, _ in map { larger.has(key) } {
-    pigeonhole(map.entry_list(), entry => entry.key, larger.entry_list().map(entry => entry.key))
-  }
-}
-
-// These three have their own `equals`, which refusals.stet would refuse. Theirs can be trusted,
-// since it only leaves out how the items are stored.
-BitSet is Value {
-  fn is_same(self, other: Self) -> Bool { self == other }
-  fn sheet_text(self, _beside: read Self?) -> Text {
-    shown.set(@list().map(member => label(member)))
-  }
-}
-
-SortedSet<K: Key + Ordered + Value> is Value {
-  fn is_same(self, other: Self) -> Bool {
-    check_type<K>()
-    self == other
-  }
-
-  fn sheet_text(self, _beside: read Self?) -> Text {
-    shown.set(@iter().map(member => label(member)))
-  }
-}
-
-SortedMap<K: Key + Ordered + Value, V: Value> is Value {
-  fn is_same(self, other: Self) -> Bool {
-    check_type<K>()
-    @size == other.size
-      and @iter().all((key, value) => other.get(key) is some(its) and value.is_same(its))
-  }
-
-  fn sheet_text(self, beside: read Self?) -> Text {
-    shown.map(@iter().map((key, value) => (label(key), value.sheet_text(beside?.get(key)))))
-  }
-
-  fn sheet_changes(self, other: Self, place: Str) -> List<Change> {
-    var found = @iter().map((key, value) => key_changes<K, V>(key, value, other.get(key), place))
-    found.append(other.iter().filter_map((key, its) => {
-      if @has(key) { none } else { key_changes<K, V>(key, none, its, place) }
-    }))
-
-    in_key_order(found)
-  }
-}
-
-fn are_same<T: Value>(items: [T], others: [T]) -> Bool {
-  claim result
-    == (items.size == others.size and every at, item in items { item.is_same(others[at]) })
-
-  if items.size != others.size { return false }
-  for at, item in items {
-    if not item.is_same(others[at]) { return false }
-  }
-
-  true
-}
-
-fn items_text<T: Value>(items: [T], beside: [T]?) -> Text {
-  shown.list(List.filled_by(items.size, at => items[at].sheet_text(beside?.get(at))))
-}
-
-// Items are paired by position even after an insertion, as the robot calls a brush by its number.
-fn item_changes<T: Value>(items: [T], others: [T], place: Str) -> List<Change> {
-  claim result.is_empty()
-    == (items.size == others.size
-      and every at, item in items { item.sheet_changes(others[at], "{place}[{at}]").is_empty() })
-
-  claim every at in 0..min(items.size, others.size) {
-    items[at].sheet_changes(others[at], "{place}[{at}]") returns _
-  }
-
-  var changes = List<Change>()
-  for at in 0..max(items.size, others.size) {
-    invariant changes.is_empty()
-      == (at <= min(items.size, others.size) and every done in 0..at {
-        items[done].sheet_changes(others[done], "{place}[{done}]").is_empty()
-      })
-
-    invariant every done in 0..min(at, min(items.size, others.size)) {
-      items[done].sheet_changes(others[done], "{place}[{done}]") returns _
-    }
-
-    changes.append(entry_changes<T>(items.get(at), others.get(at), "{place}[{at}]"))
-  }
-
-  changes
-}
-
-// Stops the build if T, or a type inside it, is refused (refusals.stet). It compares nothing.
-pub fn check_type<T: Value>() { _ = are_same<T>([], []) }
-
-// These have public parts, but a supervisor reads each as one value, and it prints in full. So this
-// block has to come before those for records and variants.
-every OneValue is Value {
-  fn is_same(self, other: Self) -> Bool { self == other }
-  fn sheet_text(self, _beside: read Self?) -> Text { "{self}" }
-}
-
-trait OneValue: Equal + Shown {}
-
-time.Date is OneValue
-time.YearMonth is OneValue
-time.TimeOfDay is OneValue
-time.NanoDuration is OneValue
-zone.LocalTime is OneValue
-uuid.Uuid is OneValue
-addr.Addr is OneValue
-big.Nat is OneValue
-big.Integer is OneValue
-
-every record of Value is Value {
-  const skips_checked: () = refusals.check_skips(Self.facts.name, Self.facts.skipped)
-
-  fn is_same(self, other: Self) -> Bool {
-    // These stop a bad record from building (refusals.stet).
-    _ = skips_checked
-    _ = Self.checked_as_recipe
-
-    for part<F> in Self {
-      if not self[part].is_same(other[part]) { return false }
-    }
-
-    true
-  }
-
-  fn sheet_text(self, beside: read Self?) -> Text {
-    var parts = List<Text>()
-    for part<F> in Self {
-      text = self[part].sheet_text(if beside is some(other) { other[part] } else { none })
-      parts.push(if Self.facts.is_tuple { text } else { "{part.name}: {text}" })
-    }
-
-    if Self.facts.is_tuple { shown.tuple(parts) } else { shown.record(Self.facts.name, parts) }
-  }
-
-  fn sheet_changes(self, other: Self, place: Str) -> List<Change> {
-    if Self.facts.is_tuple { return whole_change(self, other, place) }
-
-    var changes = List<Change>()
-    for part<F> in Self {
-      changes.append(self[part].sheet_changes(other[part], "{place}.{part.name}"))
-    }
-
-    changes
-  }
-}
-
-// A recipe with private fields has lent them by its `is Recipe` line, so it needs no other.
-every Recipe is Value {
-  fn is_same(self, other: Self) -> Bool {
-    @compare_fields(other, "").all(field => not field.differs)
-  }
-
-  fn sheet_text(self, beside: read Self?) -> Text {
-    shown.record(Self.facts.name, @field_texts(beside))
-  }
-
-  fn sheet_changes(self, other: Self, place: Str) -> List<Change> {
-    @changes_by_field(other, "{place}.").flat_map(field => field.changes)
-  }
-}
-
-every variant of Value is Value {
-  fn is_same(self, other: Self) -> Bool {
-    match self {
-      for case(values) => {
-        case(others) = other else return false
-        for part<F> in case {
-          if not values[part].is_same(others[part]) { return false }
-        }
-
-        true
-      }
-    }
-  }
-
-  fn sheet_text(self, beside: read Self?) -> Text {
-    match self {
-      for case(values) => {
-        var parts = List<Text>()
-        for part<F> in case {
-          its: read F? = if beside is some(case(others)) { others[part] } else { none }
-          parts.push(values[part].sheet_text(its))
-        }
-
-        if parts.is_empty() { case.name } else { case.name + shown.tuple(parts) }
-      }
-    }
-  }
-}
-
-every wrapper of Value is Value {
-  fn is_same(self, other: Self) -> Bool {
-    for part<F> in Self {
-      if not self[part].is_same(other[part]) { return false }
-    }
-
-    true
-  }
-
-  // A wrapper has just one part, which these stand for.
-  fn sheet_text(self, beside: read Self?) -> Text {
-    var text = ""
-    for part<F> in Self {
-      text = self[part].sheet_text(if beside is some(other) { other[part] } else { none })
-    }
-
-    text
-  }
-
-  fn key_rank(self) -> i128 {
-    var rank: i128 = 0
-    for part<F> in Self { rank = self[part].key_rank() }
-    rank
-  }
-
-  fn sheet_changes(self, other: Self, place: Str) -> List<Change> {
-    var changes = List<Change>()
-    for part<F> in Self { changes = self[part].sheet_changes(other[part], place) }
-    changes
-  }
-}
-
-// A program declares these too, but each is just a number, with no fields to lend.
-every Decimal is Value {
-  fn is_same(self, other: Self) -> Bool { self == other }
-  fn sheet_text(self, _beside: read Self?) -> Text { shown.decimal(@units, Self.places) }
-}
-
-every Index is Value {
-  fn is_same(self, other: Self) -> Bool { self == other }
-  fn sheet_text(self, _beside: read Self?) -> Text { "{Int(self)}" }
-  fn key_rank(self) -> i128 { Int(self) }
-}
-
-// What's left has no parts to go through, such as an integer, a text or a type with private fields.
-every other Comparable is Value {
-  const contents_checked: () = refusals.check_opaque(OpaqueFacts {
-    name: Self.facts.name,
-    full_name: Self.facts.full_name,
-    is_safe_string: Self.facts.has_line<SafeString>(),
-    has_own_equals: Self.facts.has_line<Equal>(),  // A bare `is Equal` doesn't count as a line.
-  })
-
-  fn is_same(self, other: Self) -> Bool {
-    _ = contents_checked  // This stops a bad type from building (refusals.stet).
-    self == other
-  }
-
-  fn sheet_text(self, _beside: read Self?) -> Text { @printed() }
-  fn key_rank(self) -> i128 { @printed_rank() }
-}
-
-// Any type that has `==`. A block can't ask for a built-in trait, so this stands for Equal.
-pub trait Comparable: Equal + Printed {}
-
-every other type is Comparable {}
