@@ -29,45 +29,6 @@ Slice<T: Value> is Value {
   }
 }
 
-Deque<T: Value> is Value {
-  fn is_same(self, other: Self) -> Bool {
-    claim result
-      == (@size == other.size and every at, item in @items() { item.is_same(other.items()[at]) })
-
-    if @size != other.size { return false }
-    for at, item in self {
-      if not item.is_same(other[at]) { return false }
-    }
-
-    true
-  }
-
-  fn sheet_text(self, beside: read Self?) -> Text {
-    var texts = List<Text>()
-    for at, item in self { texts.push(item.sheet_text(beside?.get(at))) }
-    shown.list(texts)
-  }
-
-  fn sheet_changes(self, other: Self, place: Str) -> List<Change> {
-    claim result.is_empty()
-      == (@size == other.size and every at in 0..@size {
-        @items()[at].sheet_changes(other.items()[at], "{place}[{at}]").is_empty()
-      })
-
-    var changes = List<Change>()
-    for at in 0..max(@size, other.size) {
-      invariant changes.is_empty()
-        == (at <= min(@size, other.size) and every done in 0..at {
-          @items()[done].sheet_changes(other.items()[done], "{place}[{done}]").is_empty()
-        })
-
-      changes.append(entry_changes<T>(@get(at), other.get(at), "{place}[{at}]"))
-    }
-
-    changes
-  }
-}
-
 fn are_same<T: Value>(items: [T], others: [T]) -> Bool {
   claim result
     == (items.size == others.size and every at, item in items { item.is_same(others[at]) })
@@ -109,4 +70,46 @@ fn item_changes<T: Value>(items: [T], others: [T], place: Str) -> List<Change> {
   }
 
   changes
+}
+
+// These repeat the three functions above, and have to agree with them. A deque's items may wrap
+// round the end of its memory, so it can't be passed as a slice, and copying it would be slower.
+// A trait for both can't carry the proofs, since an importer would have to prove its claims too.
+Deque<T: Value> is Value {
+  fn is_same(self, other: Self) -> Bool {
+    claim result
+      == (@size == other.size and every at, item in @items() { item.is_same(other.items()[at]) })
+
+    if @size != other.size { return false }
+    for at, item in self {
+      if not item.is_same(other[at]) { return false }
+    }
+
+    true
+  }
+
+  fn sheet_text(self, beside: read Self?) -> Text {
+    var texts = List<Text>()
+    for at, item in self { texts.push(item.sheet_text(beside?.get(at))) }
+    shown.list(texts)
+  }
+
+  fn sheet_changes(self, other: Self, place: Str) -> List<Change> {
+    claim result.is_empty()
+      == (@size == other.size and every at in 0..@size {
+        @items()[at].sheet_changes(other.items()[at], "{place}[{at}]").is_empty()
+      })
+
+    var changes = List<Change>()
+    for at in 0..max(@size, other.size) {
+      invariant changes.is_empty()
+        == (at <= min(@size, other.size) and every done in 0..at {
+          @items()[done].sheet_changes(other.items()[done], "{place}[{done}]").is_empty()
+        })
+
+      changes.append(entry_changes<T>(@get(at), other.get(at), "{place}[{at}]"))
+    }
+
+    changes
+  }
 }

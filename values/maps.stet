@@ -13,6 +13,26 @@ Set<K: Key + Value> is Value {
   fn sheet_text(self, _beside: read Self?) -> Text { shown.set(@map(member => label(member))) }
 }
 
+// BitSet, SortedSet and SortedMap have their own `equals`, so they'd be refused without these
+// lines. Theirs can be trusted, since it only leaves out how the items are stored.
+BitSet is Value {
+  fn is_same(self, other: Self) -> Bool { self == other }
+  fn sheet_text(self, _beside: read Self?) -> Text {
+    shown.set(@list().map(member => label(member)))
+  }
+}
+
+SortedSet<K: Key + Ordered + Value> is Value {
+  fn is_same(self, other: Self) -> Bool {
+    check_type<K>()
+    self == other
+  }
+
+  fn sheet_text(self, _beside: read Self?) -> Text {
+    shown.set(@iter().map(member => label(member)))
+  }
+}
+
 Map<K: Key + Value, V: Value> is Value {
   fn is_same(self, other: Self) -> Bool {
     claim result == every key: K {
@@ -41,6 +61,30 @@ Map<K: Key + Value, V: Value> is Value {
 
     var found = @map((key, value) => key_changes<K, V>(key, value, other.get(key), place))
     found.append(other.filter_map((key, its) => {
+      if @has(key) { none } else { key_changes<K, V>(key, none, its, place) }
+    }))
+
+    in_key_order(found)
+  }
+}
+
+// This repeats Map's three methods, and has to agree with them. The two types share no trait for
+// going through their entries, Map's proofs rest on its own methods, and copying this into a Map
+// would be slower. So the copy is just the calls that find the entries, and the rest is below.
+SortedMap<K: Key + Ordered + Value, V: Value> is Value {
+  fn is_same(self, other: Self) -> Bool {
+    check_type<K>()
+    @size == other.size
+      and @iter().all((key, value) => other.get(key) is some(its) and value.is_same(its))
+  }
+
+  fn sheet_text(self, beside: read Self?) -> Text {
+    shown.map(@iter().map((key, value) => (label(key), value.sheet_text(beside?.get(key)))))
+  }
+
+  fn sheet_changes(self, other: Self, place: Str) -> List<Change> {
+    var found = @iter().map((key, value) => key_changes<K, V>(key, value, other.get(key), place))
+    found.append(other.iter().filter_map((key, its) => {
       if @has(key) { none } else { key_changes<K, V>(key, none, its, place) }
     }))
 
@@ -82,46 +126,5 @@ proof fn counts_keys<K: Key, V>(map: Map<K, V>, larger: Map<K, V>) {
 
   if every key, _ in map { larger.has(key) } {
     pigeonhole(map.entry_list(), entry => entry.key, larger.entry_list().map(entry => entry.key))
-  }
-}
-
-// These three have their own `equals`, which refusals.stet would refuse. Theirs can be trusted,
-// since it only leaves out how the items are stored.
-BitSet is Value {
-  fn is_same(self, other: Self) -> Bool { self == other }
-  fn sheet_text(self, _beside: read Self?) -> Text {
-    shown.set(@list().map(member => label(member)))
-  }
-}
-
-SortedSet<K: Key + Ordered + Value> is Value {
-  fn is_same(self, other: Self) -> Bool {
-    check_type<K>()
-    self == other
-  }
-
-  fn sheet_text(self, _beside: read Self?) -> Text {
-    shown.set(@iter().map(member => label(member)))
-  }
-}
-
-SortedMap<K: Key + Ordered + Value, V: Value> is Value {
-  fn is_same(self, other: Self) -> Bool {
-    check_type<K>()
-    @size == other.size
-      and @iter().all((key, value) => other.get(key) is some(its) and value.is_same(its))
-  }
-
-  fn sheet_text(self, beside: read Self?) -> Text {
-    shown.map(@iter().map((key, value) => (label(key), value.sheet_text(beside?.get(key)))))
-  }
-
-  fn sheet_changes(self, other: Self, place: Str) -> List<Change> {
-    var found = @iter().map((key, value) => key_changes<K, V>(key, value, other.get(key), place))
-    found.append(other.iter().filter_map((key, its) => {
-      if @has(key) { none } else { key_changes<K, V>(key, none, its, place) }
-    }))
-
-    in_key_order(found)
   }
 }
