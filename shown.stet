@@ -1,16 +1,11 @@
-// The forms in which a sheet shows values. values.stet goes through a value's parts, and puts them
+// The forms in which a sheet shows values. Value's code goes through a value's parts, and puts them
 // together with these.
 
 import json
 import unicode
 
-// How a value with no parts to go through is shown.
-pub trait Printed {
-  internal printed(self) -> Text uses nothing
-
-  // An integer's value, and 0 for any other type. See `Label`.
-  internal printed_rank(self) -> i128 uses nothing { 0 }
-}
+// How a value that can't be opened is shown.
+pub trait Printed { internal printed(self) -> Text uses nothing }
 
 Text is Printed {
   fn printed(self) -> Text { quoted(self) }
@@ -28,11 +23,6 @@ Char is Printed {
   fn printed(self) -> Text { quoted("{self}") }
 }
 
-every Integer is Printed {
-  fn printed(self) -> Text { "{@widened()}" }
-  fn printed_rank(self) -> i128 { @widened() }
-}
-
 // What's left is a Bool or a closed value.
 every Shown is Printed {
   fn printed(self) -> Text { on_one_line("{self}") }
@@ -40,44 +30,6 @@ every Shown is Printed {
 
 every other type is Printed {
   fn printed(self) -> Text { "(hidden)" }
-}
-
-trait Integer { widened(self) -> i128 uses nothing }
-
-Int is Integer {
-  fn widened(self) -> i128 { self }
-}
-
-i8 is Integer {
-  fn widened(self) -> i128 { self }
-}
-
-i16 is Integer {
-  fn widened(self) -> i128 { self }
-}
-
-i32 is Integer {
-  fn widened(self) -> i128 { self }
-}
-
-i128 is Integer {
-  fn widened(self) -> i128 { self }
-}
-
-u8 is Integer {
-  fn widened(self) -> i128 { self }
-}
-
-u16 is Integer {
-  fn widened(self) -> i128 { self }
-}
-
-u32 is Integer {
-  fn widened(self) -> i128 { self }
-}
-
-u64 is Integer {
-  fn widened(self) -> i128 { self }
 }
 
 // Quotes a text as JSON does, and also escapes whatever could make it look like another text.
@@ -150,8 +102,8 @@ pub fn record(name: Str, fields: [Text]) -> Text {
 pub fn tuple(parts: [Text]) -> Text { "({parts.join(", ")})" }
 pub fn list(items: [Text]) -> Text { "[{items.join(", ")}]" }
 
-// A key or a set's member as it's shown. Integers go in the order of their ranks. Every other type
-// has the rank 0, and so goes by its text.
+// A key or a set's member as it's shown. They go in order of rank, which is Value's `key_rank`, and
+// then of text.
 pub data Label { rank: i128, text: Text }
 
 Label is Ordered

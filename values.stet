@@ -30,7 +30,8 @@ pub trait Value: MaybeRecipe reads {
   // number at the same place.
   internal sheet_text(self, beside: read Self?) -> Text uses nothing
 
-  // An integer's value, and 0 for any other type. See `Label`.
+  // Orders a map's keys and a set's members on a sheet. It's the number that an integer, an index
+  // or a wrapper of one stands for. Any other type has 0, and so goes by its text.
   internal key_rank(self) -> i128 uses nothing { 0 }
 
   // The changes from this value to `other`, at `place` or inside it. A type that doesn't give this

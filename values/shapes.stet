@@ -147,7 +147,52 @@ every Index is Value {
   fn key_rank(self) -> i128 { Int(self) }
 }
 
-// What's left has no parts to go through, such as an integer, a text or a type with private fields.
+every BuiltInInteger is Value {
+  fn is_same(self, other: Self) -> Bool { self == other }
+  fn sheet_text(self, _beside: read Self?) -> Text { "{@widened()}" }
+  fn key_rank(self) -> i128 { @widened() }
+}
+
+// No built-in trait covers these, so each has a line.
+trait BuiltInInteger: Equal { widened(self) -> i128 uses nothing }
+
+Int is BuiltInInteger {
+  fn widened(self) -> i128 { self }
+}
+
+i8 is BuiltInInteger {
+  fn widened(self) -> i128 { self }
+}
+
+i16 is BuiltInInteger {
+  fn widened(self) -> i128 { self }
+}
+
+i32 is BuiltInInteger {
+  fn widened(self) -> i128 { self }
+}
+
+i128 is BuiltInInteger {
+  fn widened(self) -> i128 { self }
+}
+
+u8 is BuiltInInteger {
+  fn widened(self) -> i128 { self }
+}
+
+u16 is BuiltInInteger {
+  fn widened(self) -> i128 { self }
+}
+
+u32 is BuiltInInteger {
+  fn widened(self) -> i128 { self }
+}
+
+u64 is BuiltInInteger {
+  fn widened(self) -> i128 { self }
+}
+
+// What's left has no parts to go through, such as a text or a type with private fields.
 every other Comparable is Value {
   const contents_checked: () = refusals.check_opaque(OpaqueFacts {
     name: Self.facts.name,
@@ -162,7 +207,6 @@ every other Comparable is Value {
   }
 
   fn sheet_text(self, _beside: read Self?) -> Text { @printed() }
-  fn key_rank(self) -> i128 { @printed_rank() }
 }
 
 // Any type that has `==`. A block can't ask for a built-in trait, so this stands for Equal.
