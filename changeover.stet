@@ -9,6 +9,7 @@ import type_parts { Refused }
 import ./plan { Field }
 import ./refusals
 import ./sheets { FieldChanges }
+import ./shown
 import ./values
 
 pub type Step = plan.Step
@@ -51,6 +52,10 @@ pub trait Recipe reads {
   internal field_texts(self, beside: read Self?) -> List<Text> uses nothing
 }
 
+// Three loops here ask whether a field is wetted, in the same words. `compare_fields` and
+// `changes_by_field` have to agree, which proved.stet checks. They can't share a function, since
+// Stet would then build both branches for each field, and that changes which refusals are reported
+// and at which line.
 every record of Value is Recipe {
   checked = check()
 
@@ -64,7 +69,8 @@ every record of Value is Recipe {
 
     for part<F> in Self {
       values.check_type<F>()
-      if part.note is none and not F.is_recipe and F.facts.leads_to<Recipe>() {
+      is_wetted = part.note is some(:wetted)
+      if not is_wetted and not F.is_recipe and F.facts.leads_to<Recipe>() {
         fail refusals.ignored_marks(recipe, part.name, part.place)
       }
     }
@@ -91,7 +97,8 @@ every record of Value is Recipe {
     var fields = List<FieldChanges>()
     for part<F> in Self {
       name = "{prefix}{part.name}"
-      if part.note is none and F.is_recipe {
+      is_wetted = part.note is some(:wetted)
+      if not is_wetted and F.is_recipe {
         fields.append(self[part].changes_by_inner_field(other[part], "{name}."))
       } else {
         changes = self[part].sheet_changes(other[part], name)
@@ -102,11 +109,13 @@ every record of Value is Recipe {
     fields
   }
 
+  // This repeats the loop in a record's `sheet_text`. A line lends private fields to just its own
+  // trait's block, so a recipe with no `is Value` line can only be read here.
   fn field_texts(self, beside: read Self?) -> List<Text> {
     var texts = List<Text>()
     for part<F> in Self {
       text = self[part].sheet_text(if beside is some(other) { other[part] } else { none })
-      texts.push("{part.name}: {text}")
+      texts.push(shown.field(part.name, text))
     }
 
     texts

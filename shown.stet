@@ -95,6 +95,8 @@ pub fn present(take value: Text) -> Text {
   if inside == "none" { "some({value})" } else { value }
 }
 
+pub inline fn field(name: Str, value: Str) -> Text { "{name}: {value}" }
+
 pub fn record(name: Str, fields: [Text]) -> Text {
   if fields.is_empty() { "{name} \{}" } else { "{name} \{ {fields.join(", ")} }" }
 }

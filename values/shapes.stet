@@ -37,11 +37,12 @@ every record of Value is Value {
     true
   }
 
+  // Recipe's `field_texts` has this loop too, and says why.
   fn sheet_text(self, beside: read Self?) -> Text {
     var parts = List<Text>()
     for part<F> in Self {
       text = self[part].sheet_text(if beside is some(other) { other[part] } else { none })
-      parts.push(if Self.facts.is_tuple { text } else { "{part.name}: {text}" })
+      parts.push(if Self.facts.is_tuple { text } else { shown.field(part.name, text) })
     }
 
     if Self.facts.is_tuple { shown.tuple(parts) } else { shown.record(Self.facts.name, parts) }
