@@ -1,13 +1,21 @@
 // The claims on `steps` and `sheet` take the comparison of fields as it's given. These laws cover
-// that part too, for a typical recipe and for one with nested fields, by speaking of their fields
-// directly. Users can't import this file.
+// that part too, by speaking of the fields of three sample recipes directly:
+//
+//     Basecoat  has plain fields
+//     Topcoat   has fields with parts, such as lists, maps and records
+//     Robot     has other recipes as fields
+//
+// Each has a section, with the laws about its steps, those about its sheet, and then their helpers.
+// Users can't import this file.
 
 must be proved
 
 import ./changeover { Recipe, Sheet, Step, sheet, steps }
 import ./plan { Field, times_named }
-import ./sheets { Change }
+import ./sheets { Change, FieldChanges }
 import ./values { Value }
+
+// ## Basecoat
 
 pub type HoseSet = narrow | wide
 
@@ -15,12 +23,12 @@ pub data Basecoat { flow_rate: F64, color: Text, bell_speed: Int, hose_set: Hose
 
 Basecoat is Recipe { color as :wetted, hose_set as :wetted }
 
-pub proof fn flushes_exactly_for_a_wetted_change(current: Basecoat, next: Basecoat) {
+pub proof fn basecoat_flushes_exactly_for_a_wetted_change(current: Basecoat, next: Basecoat) {
   claim steps(current, next).any(step => step.action == :flush)
     == (current.color != next.color or current.hose_set != next.hose_set)
 }
 
-pub proof fn names_each_change_once(current: Basecoat, next: Basecoat) {
+pub proof fn basecoat_names_each_change_once(current: Basecoat, next: Basecoat) {
   spec changeover = steps(current, next)
   spec has_same_flow =
     current.flow_rate == next.flow_rate or (current.flow_rate.is_nan() and next.flow_rate.is_nan())
@@ -33,7 +41,7 @@ pub proof fn names_each_change_once(current: Basecoat, next: Basecoat) {
 }
 
 // The adjustments come in the order that their fields are declared, and so do the refill's names.
-pub proof fn keeps_the_declared_order(current: Basecoat, next: Basecoat) {
+pub proof fn basecoat_keeps_the_declared_order(current: Basecoat, next: Basecoat) {
   spec changeover = steps(current, next)
   spec adjustments = changeover.filter(step => step.action == :adjust)
 
@@ -48,12 +56,12 @@ pub proof fn keeps_the_declared_order(current: Basecoat, next: Basecoat) {
   }
 }
 
-pub proof fn needs_no_steps_to_become_itself(recipe: Basecoat) {
+pub proof fn basecoat_needs_no_steps_to_become_itself(recipe: Basecoat) {
   claim steps(recipe, recipe).is_empty()
 }
 
 // The harm to rule out: whatever step brings in a new color, the old one has been flushed by then.
-pub proof fn colors_never_mix(current: Basecoat, next: Basecoat) {
+pub proof fn basecoat_never_mixes_colors(current: Basecoat, next: Basecoat) {
   spec changeover = steps(current, next)
 
   claim every at, step in changeover {
@@ -63,12 +71,12 @@ pub proof fn colors_never_mix(current: Basecoat, next: Basecoat) {
   named_is_counted(changeover, "color")
 }
 
-proof fn named_is_counted(changeover: [Step], name: Text) {
-  claim if changeover.any(step => step.fields.has(name)) { times_named(changeover, name) > 0 }
+pub proof fn basecoat_sheet_explains_each_step(a: Basecoat, b: Basecoat) {
+  claim if sheet(a, b) returns reviewed { explains_steps(reviewed, steps(a, b)) }
 }
 
-spec fn is_named_if(changeover: [Step], name: Text, differs: Bool) -> Bool {
-  times_named(changeover, name) == if differs { 1 } else { 0 }
+proof fn named_is_counted(changeover: [Step], name: Text) {
+  claim if changeover.any(step => step.fields.has(name)) { times_named(changeover, name) > 0 }
 }
 
 // Where a field stands in Basecoat's declaration.
@@ -82,6 +90,8 @@ spec fn position_of(name: Text) -> Int {
     else => 5
   }
 }
+
+// ## Topcoat
 
 // This recipe has a field of each kind that's compared by its parts, with a float inside.
 pub data Topcoat {
@@ -104,7 +114,7 @@ Topcoat is Recipe {
   pigment as :wetted, tints as :wetted, hardener as :wetted, additives as :wetted
 }
 
-pub proof fn flushes_exactly_for_a_change_inside_a_wetted_field(current: Topcoat, next: Topcoat) {
+pub proof fn topcoat_flushes_exactly_for_a_wetted_change(current: Topcoat, next: Topcoat) {
   spec has_same_paint = same_pigment(current.pigment, next.pigment)
     and same_tints(current.tints, next.tints)
     and same_hardener(current.hardener, next.hardener)
@@ -113,7 +123,7 @@ pub proof fn flushes_exactly_for_a_change_inside_a_wetted_field(current: Topcoat
   claim steps(current, next).any(step => step.action == :flush) == not has_same_paint
 }
 
-pub proof fn compares_every_part(a: Topcoat, b: Topcoat) {
+pub proof fn topcoat_compares_every_part(a: Topcoat, b: Topcoat) {
   claim Value.is_same(a.pigment, b.pigment) == same_pigment(a.pigment, b.pigment)
   claim Value.is_same(a.tints, b.tints) == same_tints(a.tints, b.tints)
   claim Value.is_same(a.hardener, b.hardener) == same_hardener(a.hardener, b.hardener)
@@ -126,12 +136,14 @@ pub proof fn compares_every_part(a: Topcoat, b: Topcoat) {
     == (a.nozzle.0 == b.nozzle.0 and same_f32(a.nozzle.1, b.nozzle.1))
 }
 
+// Topcoat owns its values, so a slice has a law of its own.
 pub proof fn compares_every_borrowed_item(a: [F64], b: [F64]) {
   claim Value.is_same(a, b) == same_floats(a, b)
 }
 
-// This takes `is_same` as it's given. `compares_every_part` says what that is for each field.
-pub proof fn names_each_nested_change_once(a: Topcoat, b: Topcoat) {
+// This takes `is_same` as it's given. `topcoat_compares_every_part` says what that is for each
+// field.
+pub proof fn topcoat_names_each_change_once(a: Topcoat, b: Topcoat) {
   spec changeover = steps(a, b)
 
   claim is_named_if(changeover, "pigment", not Value.is_same(a.pigment, b.pigment))
@@ -145,19 +157,31 @@ pub proof fn names_each_nested_change_once(a: Topcoat, b: Topcoat) {
   claim is_named_if(changeover, "nozzle", not Value.is_same(a.nozzle, b.nozzle))
 }
 
-pub proof fn nested_recipe_needs_no_steps_to_become_itself(recipe: Topcoat) {
+pub proof fn topcoat_needs_no_steps_to_become_itself(recipe: Topcoat) {
   claim steps(recipe, recipe).is_empty()
 }
 
-// These say by hand when two values are the same. They mustn't call `is_same`, which they check.
-spec fn same_f64(a: F64, b: F64) -> Bool {
-  if a.is_nan() { b.is_nan() } else { a == b }
+pub proof fn topcoat_sheet_explains_each_step(a: Topcoat, b: Topcoat) {
+  claim if sheet(a, b) returns reviewed { explains_steps(reviewed, steps(a, b)) }
+
+  topcoat_finds_changes_in_just_the_fields_that_differ(a, b)
 }
 
-spec fn same_f32(a: F32, b: F32) -> Bool {
-  if a.is_nan() { b.is_nan() } else { a == b }
+pub proof fn topcoat_finds_changes_in_just_the_fields_that_differ(a: Topcoat, b: Topcoat) {
+  claim if Recipe.changes_by_field(a, b, "") returns found {
+    sheets.explains(found, Recipe.compare_fields(a, b, ""))
+  }
+
+  opens_every_tint(a.tints, b.tints)
 }
 
+proof fn opens_every_tint(a: List<Pigment>, b: List<Pigment>) {
+  claim if Value.sheet_changes(a, b, "tints") returns changes {
+    changes.is_empty() == Value.is_same(a, b)
+  }
+}
+
+// These say by hand when two of Topcoat's values are the same, as `same_f64` does.
 spec fn same_floats(a: [F64], b: [F64]) -> Bool {
   a.size == b.size and every at in 0..a.size { same_f64(a[at], b[at]) }
 }
@@ -186,6 +210,8 @@ spec fn same_voltage(a: Volts?, b: Volts?) -> Bool {
   b is some(its) and same_f64(F64(volts), F64(its))
 }
 
+// ## Robot
+
 // This recipe holds others: Bell is two deep in `arm`, and wetted as a whole in `spare`.
 pub data Robot { flow: Int, arm: Arm, color: Text, spare: Bell }
 pub data Arm { bell: Bell, reach: Int }
@@ -195,7 +221,7 @@ Robot is Recipe { color as :wetted, spare as :wetted }
 Arm is Recipe {}
 Bell is Recipe { hose_set as :wetted }
 
-pub proof fn flushes_exactly_for_a_wetted_change_at_any_depth(a: Robot, b: Robot) {
+pub proof fn robot_flushes_exactly_for_a_wetted_change(a: Robot, b: Robot) {
   spec has_same_path = a.arm.bell.hose_set == b.arm.bell.hose_set
     and a.color == b.color
     and same_bell(a.spare, b.spare)
@@ -204,7 +230,7 @@ pub proof fn flushes_exactly_for_a_wetted_change_at_any_depth(a: Robot, b: Robot
 }
 
 // With the claims on `steps`, this gives the order of the refill's names and of the adjustments.
-pub proof fn lists_inner_fields_in_place(a: Robot, b: Robot) {
+pub proof fn robot_lists_inner_fields_in_place(a: Robot, b: Robot) {
   spec (bell, next_bell) = (a.arm.bell, b.arm.bell)
 
   claim Recipe.compare_fields(a, b, "") == [
@@ -217,7 +243,7 @@ pub proof fn lists_inner_fields_in_place(a: Robot, b: Robot) {
   ]
 }
 
-pub proof fn names_each_inner_change_once_by_its_path(a: Robot, b: Robot) {
+pub proof fn robot_names_each_change_once(a: Robot, b: Robot) {
   spec changeover = steps(a, b)
   spec (bell, next_bell) = (a.arm.bell, b.arm.bell)
 
@@ -229,22 +255,73 @@ pub proof fn names_each_inner_change_once_by_its_path(a: Robot, b: Robot) {
   claim is_named_if(changeover, "spare", not same_bell(a.spare, b.spare))
 
   spec fields = Recipe.compare_fields(a, b, "")
-  lists_inner_fields_in_place(a, b)
+  robot_lists_inner_fields_in_place(a, b)
   prove every at in 0..6 { is_named_if(changeover, fields[at].name, fields[at].differs) } by {
     counts_a_unique_name(fields, at)
   }
 }
 
 // So no holder is named beside its fields, and no field of `spare` is named beside it.
-pub proof fn gives_no_other_name(a: Robot, b: Robot, name: Text) {
+pub proof fn robot_gives_no_other_name(a: Robot, b: Robot, name: Text) {
   claim name is "flow" | "arm.bell.speed" | "arm.bell.hose_set" | "arm.reach" | "color" | "spare"
     or times_named(steps(a, b), name) == 0
 
-  lists_inner_fields_in_place(a, b)
+  robot_lists_inner_fields_in_place(a, b)
 }
 
-pub proof fn recipe_of_recipes_needs_no_steps_to_become_itself(recipe: Robot) {
+pub proof fn robot_needs_no_steps_to_become_itself(recipe: Robot) {
   claim steps(recipe, recipe).is_empty()
+}
+
+pub proof fn robot_sheet_explains_each_step(a: Robot, b: Robot) {
+  claim if sheet(a, b) returns reviewed { explains_steps(reviewed, steps(a, b)) }
+}
+
+// With the claims on `sheet`, this says which changes each step has.
+pub proof fn robot_finds_each_change_once_at_its_place(a: Robot, b: Robot) {
+  spec found = Recipe.changes_by_field(a, b, "")
+  spec (bell, next_bell) = (a.arm.bell, b.arm.bell)
+
+  claim sheets.explains(found, Recipe.compare_fields(a, b, ""))
+  claim found == [
+    setting("flow", a.flow != b.flow, a.flow, b.flow),
+    setting(
+      "arm.bell.speed",
+      not same_f64(bell.speed, next_bell.speed),
+      bell.speed,
+      next_bell.speed,
+    ),
+    setting(
+      "arm.bell.hose_set",
+      bell.hose_set != next_bell.hose_set,
+      bell.hose_set,
+      next_bell.hose_set,
+    ),
+    setting("arm.reach", a.arm.reach != b.arm.reach, a.arm.reach, b.arm.reach),
+    setting("color", a.color != b.color, a.color, b.color),
+    FieldChanges { name: "spare", changes: spare_changes(a.spare, b.spare) },
+  ]
+}
+
+// A field that's one value, so that its name is also the place of its change.
+fn setting<T: Value>(name: Str, differs: Bool, a: T, b: T) -> FieldChanges {
+  FieldChanges { name, changes: change_if(differs, name, a, b) }
+}
+
+spec fn spare_changes(a: Bell, b: Bell) -> [Change] {
+  change_if(not same_f64(a.speed, b.speed), "spare.speed", a.speed, b.speed)
+    + change_if(a.hose_set != b.hose_set, "spare.hose_set", a.hose_set, b.hose_set)
+}
+
+// This takes `sheet_text` as it's given.
+fn change_if<T: Value>(differs: Bool, place: Str, a: T, b: T) -> List<Change> {
+  if not differs {
+    []
+  } else if a.sheet_text(none) == b.sheet_text(none) {
+    [Change { place, old_value: a.sheet_text(b), new_value: b.sheet_text(a) }]
+  } else {
+    [Change { place, old_value: a.sheet_text(none), new_value: b.sheet_text(none) }]
+  }
 }
 
 spec fn same_bell(a: Bell, b: Bell) -> Bool {
@@ -261,32 +338,10 @@ proof fn counts_a_unique_name(fields: [Field], at: Int) {
     == if fields[at].differs { 1 } else { 0 }
 }
 
-pub proof fn explains_each_step(a: Basecoat, b: Basecoat) {
-  claim if sheet(a, b) returns reviewed { explains_steps(reviewed, steps(a, b)) }
-}
+// ## Terms that the recipes share
 
-pub proof fn explains_each_nested_step(a: Topcoat, b: Topcoat) {
-  claim if sheet(a, b) returns reviewed { explains_steps(reviewed, steps(a, b)) }
-
-  finds_changes_in_just_the_fields_that_differ(a, b)
-}
-
-pub proof fn finds_changes_in_just_the_fields_that_differ(a: Topcoat, b: Topcoat) {
-  claim if Recipe.changes_by_field(a, b, "") returns found {
-    sheets.explains(found, Recipe.compare_fields(a, b, ""))
-  }
-
-  opens_every_tint(a.tints, b.tints)
-}
-
-proof fn opens_every_tint(a: List<Pigment>, b: List<Pigment>) {
-  claim if Value.sheet_changes(a, b, "tints") returns changes {
-    changes.is_empty() == Value.is_same(a, b)
-  }
-}
-
-pub proof fn explains_each_inner_step(a: Robot, b: Robot) {
-  claim if sheet(a, b) returns reviewed { explains_steps(reviewed, steps(a, b)) }
+spec fn is_named_if(changeover: [Step], name: Text, differs: Bool) -> Bool {
+  times_named(changeover, name) == if differs { 1 } else { 0 }
 }
 
 // The harm to rule out: a supervisor signs for a step that shows nothing, or never sees one.
@@ -296,50 +351,11 @@ spec fn explains_steps(reviewed: Sheet, changeover: [Step]) -> Bool {
   }
 }
 
-// With the claims on `sheet`, this says which changes each step has.
-pub proof fn finds_each_change_once_at_its_place(a: Robot, b: Robot) {
-  spec found = Recipe.changes_by_field(a, b, "")
-  spec (bell, next_bell) = (a.arm.bell, b.arm.bell)
-
-  claim found.size == 6 and sheets.explains(found, Recipe.compare_fields(a, b, ""))
-  claim found[0].changes == change_if(a.flow != b.flow, "flow", a.flow, b.flow)
-  claim found[1].changes == change_if(
-    not same_f64(bell.speed, next_bell.speed),
-    "arm.bell.speed",
-    bell.speed,
-    next_bell.speed,
-  )
-  claim found[2].changes == change_if(
-    bell.hose_set != next_bell.hose_set,
-    "arm.bell.hose_set",
-    bell.hose_set,
-    next_bell.hose_set,
-  )
-  claim found[3].changes
-    == change_if(a.arm.reach != b.arm.reach, "arm.reach", a.arm.reach, b.arm.reach)
-  claim found[4].changes == change_if(a.color != b.color, "color", a.color, b.color)
-  claim found[5].changes
-    == change_if(
-      not same_f64(a.spare.speed, b.spare.speed),
-      "spare.speed",
-      a.spare.speed,
-      b.spare.speed,
-    )
-      + change_if(
-        a.spare.hose_set != b.spare.hose_set,
-        "spare.hose_set",
-        a.spare.hose_set,
-        b.spare.hose_set,
-      )
+// These say by hand when two values are the same. They mustn't call `is_same`, which they check.
+spec fn same_f64(a: F64, b: F64) -> Bool {
+  if a.is_nan() { b.is_nan() } else { a == b }
 }
 
-// This takes `sheet_text` as it's given.
-fn change_if<T: Value>(differs: Bool, place: Str, a: T, b: T) -> List<Change> {
-  if not differs {
-    []
-  } else if a.sheet_text(none) == b.sheet_text(none) {
-    [Change { place, old_value: a.sheet_text(b), new_value: b.sheet_text(a) }]
-  } else {
-    [Change { place, old_value: a.sheet_text(none), new_value: b.sheet_text(none) }]
-  }
+spec fn same_f32(a: F32, b: F32) -> Bool {
+  if a.is_nan() { b.is_nan() } else { a == b }
 }
