@@ -1,6 +1,5 @@
 import json
-
-fn text_of<T: Value>(value: T) -> Text { value.sheet_text(none) }
+import ./tests/helpers { nan, sorted_map, text_of }
 
 data Brush { flow: Int, air: Int }
 data Idle {}
@@ -123,8 +122,7 @@ test "integer keys and members rise, whatever their type" {
 }
 
 test "other keys and members go by the bytes of their shown text" {
-  var by_name = SortedMap<Text, Int>.new()
-  for at, name in ["a", "a b", "B"] { _ = by_name.put(name, at) }
+  by_name = sorted_map<Text, Int>([("a", 0), ("a b", 1), ("B", 2)])
 
   expect text_of(by_name) == `{"B": 2, "a b": 1, "a": 0}`
   expect text_of(Set.of(["9", "10"])) == `{"10", "9"}`
@@ -143,8 +141,6 @@ test "dates, times and durations are shown as they print" {
 fn changes_of<T: Value>(current: T, next: T) -> List<Text> {
   current.sheet_changes(next, "x").map(change => "{change}")
 }
-
-const nan = 0.0 / 0.0
 
 test "a record is opened by field, in declared order" {
   current = Pair { left: Brush { flow: 1, air: 2 }, right: Brush { flow: 3, air: 4 } }
@@ -166,12 +162,6 @@ test "a list, a slice, a deque or an array is opened by position" {
   expect changes_of(queue, Deque.of(long)) == expected
   expect changes_of(Deque.of(long), queue) == ["x[1]: 2 -> 1", "x[2]: 1 -> (absent)"]
   expect changes_of([[0, 0], [0, 0]], [[0, 0], [1, 0]]) == ["x[1][0]: 0 -> 1"]
-}
-
-fn sorted_map(entries: [(Int, F64)]) -> SortedMap<Int, F64> {
-  var map = SortedMap<Int, F64>.new()
-  for (key, value) in entries { _ = map.put(key, value) }
-  map
 }
 
 test "a map is opened by key, in the keys' order" {

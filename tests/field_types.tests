@@ -2,29 +2,23 @@ import bitset { BitSet }
 import changeover { Recipe, Value }
 import sorted { SortedMap, SortedSet }
 import time
-
-// A recipe with one field, of any type.
-data Only<T> { value: T }
-
-Only<T: Value> is Recipe { value as :wetted }
-
-const nan = 0.0 / 0.0
+import ./helpers { Wetted, nan, sorted_map }
 
 fn differs<R: Recipe>(current: R, next: R) -> Bool {
   not changeover.steps(current, next).is_empty()
 }
 
 test "a NaN is the same as a NaN, and differs from any number" {
-  expect not differs(Only { value: nan }, Only { value: nan })
-  expect not differs(Only { value: F32(nan) }, Only { value: F32(nan) })
-  expect differs(Only { value: nan }, Only { value: 1.0 })
-  expect differs(Only { value: 1.0 }, Only { value: nan })
-  expect differs(Only { value: F32(nan) }, Only { value: F32(1.0) })
+  expect not differs(Wetted { value: nan }, Wetted { value: nan })
+  expect not differs(Wetted { value: F32(nan) }, Wetted { value: F32(nan) })
+  expect differs(Wetted { value: nan }, Wetted { value: 1.0 })
+  expect differs(Wetted { value: 1.0 }, Wetted { value: nan })
+  expect differs(Wetted { value: F32(nan) }, Wetted { value: F32(1.0) })
 }
 
 test "floats have no tolerance, but the two zeros are the same" {
-  expect differs(Only { value: 1.0 }, Only { value: 1.0 + F64.epsilon() })
-  expect not differs(Only { value: 0.0 }, Only { value: -0.0 })
+  expect differs(Wetted { value: 1.0 }, Wetted { value: 1.0 + F64.epsilon() })
+  expect not differs(Wetted { value: 0.0 }, Wetted { value: -0.0 })
 }
 
 // The floats in a row are the same as each other, and differ from those in every other row.
@@ -57,7 +51,7 @@ fn expect_same_within_rows<T: Value + Plain>(rows: [List<T>]) {
     for other_at, other_row in rows {
       for a in row {
         for b in other_row {
-          expect differs(Only { value: a }, Only { value: b }) == (at != other_at)
+          expect differs(Wetted { value: a }, Wetted { value: b }) == (at != other_at)
         }
       }
     }
@@ -151,10 +145,10 @@ test "a NaN in a borrowed record is no change, and hides none" {
 }
 
 test "a map's order doesn't count, but its keys and its size do" {
-  base = Only { value: Map<Text, Int>.of_pairs([("a", 1), ("b", 2)]) }
-  reordered = Only { value: Map<Text, Int>.of_pairs([("b", 2), ("a", 1)]) }
-  renamed = Only { value: Map<Text, Int>.of_pairs([("a", 1), ("c", 2)]) }
-  shorter = Only { value: Map<Text, Int>.of_pairs([("a", 1)]) }
+  base = Wetted { value: Map<Text, Int>.of_pairs([("a", 1), ("b", 2)]) }
+  reordered = Wetted { value: Map<Text, Int>.of_pairs([("b", 2), ("a", 1)]) }
+  renamed = Wetted { value: Map<Text, Int>.of_pairs([("a", 1), ("c", 2)]) }
+  shorter = Wetted { value: Map<Text, Int>.of_pairs([("a", 1)]) }
 
   expect not differs(base, reordered)
   expect differs(base, renamed) and differs(base, shorter) and differs(shorter, base)
@@ -203,27 +197,26 @@ test "without a NaN, a field differs just when it isn't equal" (a: Plain, b: Pla
 
 type Nozzle = Int where 0 <= it <= 2  // With only three, two collections are often the same.
 
-fn sorted_map(entries: [(Nozzle, Bool)]) -> Only<SortedMap<Int, F64>> {
-  var flows = SortedMap<Int, F64>.new()
-  for (nozzle, is_known) in entries {
-    _ = flows.put(nozzle, if is_known { 1.0 } else { nan })
+fn flows_of(entries: [(Nozzle, Bool)]) -> Wetted<SortedMap<Int, F64>> {
+  Wetted {
+    value: sorted_map<Int, F64>(
+      entries.map(((at, is_known)) => (at, if is_known { 1.0 } else { nan }))
+    ),
   }
-
-  Only { value: flows }
 }
 
 test "a sorted map differs just when its entries do" (
   a: List<(Nozzle, Bool)>,
   b: List<(Nozzle, Bool)>,
 ) {
-  expect differs(sorted_map(a), sorted_map(b)) == (Map.of_pairs(a) != Map.of_pairs(b))
-  expect not differs(sorted_map(a), sorted_map(a))
+  expect differs(flows_of(a), flows_of(b)) == (Map.of_pairs(a) != Map.of_pairs(b))
+  expect not differs(flows_of(a), flows_of(a))
 }
 
-fn bit_set(nozzles: [Nozzle]) -> Only<BitSet> {
+fn bit_set(nozzles: [Nozzle]) -> Wetted<BitSet> {
   var bits = BitSet.new()
   for nozzle in nozzles { _ = bits.add(nozzle) }
-  Only { value: bits }
+  Wetted { value: bits }
 }
 
 test "a sorted set or a bit set differs just when its members do" (
@@ -232,7 +225,7 @@ test "a sorted set or a bit set differs just when its members do" (
 ) {
   is_changed = Set.of(a) != Set.of(b)
 
-  expect differs(Only { value: SortedSet.of(a) }, Only { value: SortedSet.of(b) }) == is_changed
+  expect differs(Wetted { value: SortedSet.of(a) }, Wetted { value: SortedSet.of(b) }) == is_changed
   expect differs(bit_set(a), bit_set(b)) == is_changed
 }
 
@@ -245,20 +238,20 @@ test "a change to any one part of a record or a case is seen" {
   [base, tint, flake, solvent] = parts
 
   plain = Blend { base: 0, tint: 0, flake: 0, solvent: 0 }
-  expect differs(Only { value: plain }, Only { value: Blend { base, tint, flake, solvent } })
+  expect differs(Wetted { value: plain }, Wetted { value: Blend { base, tint, flake, solvent } })
   expect differs(
-    Only { value: Dose.dosed(0, 0, 0, 0) },
-    Only { value: Dose.dosed(base, tint, flake, solvent) },
+    Wetted { value: Dose.dosed(0, 0, 0, 0) },
+    Wetted { value: Dose.dosed(base, tint, flake, solvent) },
   )
 }
 
 type Line = outlet(F32) | manifold(List<Line>)
 
 // The flow is `depth` manifolds down, and there's a NaN beside it at each level.
-fn line(depth: Int, flow: F32) -> Only<Line> {
+fn line(depth: Int, flow: F32) -> Wetted<Line> {
   var value = Line.outlet(flow)
   for _ in 0..depth { value = :manifold([:outlet(F32(nan)), value]) }
-  Only { value }
+  Wetted { value }
 }
 
 test "a type that holds itself is compared all the way down" {
@@ -276,7 +269,7 @@ test "an index and a standard safe string need no line" {
   (a, b) = (each(1, 2), each(1, 2))
   is_changed = a != b
 
-  expect differs(Only { value: CanId(a) }, Only { value: CanId(b) }) == is_changed
-  expect differs(Only<Url> { value: "/manuals/{a}" }, Only<Url> { value: "/manuals/{b}" })
+  expect differs(Wetted { value: CanId(a) }, Wetted { value: CanId(b) }) == is_changed
+  expect differs(Wetted<Url> { value: "/manuals/{a}" }, Wetted<Url> { value: "/manuals/{b}" })
     == is_changed
 }

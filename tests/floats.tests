@@ -1,7 +1,7 @@
 // How a sheet writes floats. rounding.tests checks the rounding itself.
 
 import changeover { Change, Recipe, Value }
-import sorted { SortedMap }
+import ./helpers { Wetted, printed, sorted_map }
 
 const third = 1.0 / 3.0
 
@@ -20,8 +20,6 @@ Coat is Recipe { hardener as :wetted }
 Trimmed is Recipe {}
 Charge is Recipe {}
 Batch is Recipe {}
-
-fn printed<R: Recipe>(current: R, next: R) -> Text { "{changeover.sheet(current, next)}" }
 
 test "a winter trim leaves no tails" {
   flows = [180.0, 195.0, 240.0]
@@ -115,12 +113,8 @@ test "only a change that rounding would hide is shown in full" {
     == "adjust: kv\n  kv: 0.1 -> 0.10000001"
 }
 
-data Only<T> { value: T }
-
-Only<T: Value> is Recipe { value as :wetted }
-
 fn only_change<T: Value>(take current: T, take next: T) -> Change {
-  [_, refill] = changeover.sheet(Only { value: current }, Only { value: next }).steps
+  [_, refill] = changeover.sheet(Wetted { value: current }, Wetted { value: next }).steps
     else panic("there should be a flush and a refill")
   [change] = refill.changes else panic("there should be one change")
   change
@@ -143,19 +137,12 @@ fn expect_shown_as<T: Value>(form: Str, hold: fn(F64) -> T) {
 type Volts = distinct F64
 data Held { number: read F64 }
 
-fn sorted_map(number: F64) -> SortedMap<Int, F64> {
-  var map = SortedMap<Int, F64>.new()
-  _ = map.put(1, third)
-  _ = map.put(2, number)
-  map
-}
-
 test "in any whole value, only the floats whose change would be hidden are shown in full" {
   expect_shown_as("[0.333333, X]", number => [third, number])
   expect_shown_as("[0.333333, X]", number => [third, number].list())
   expect_shown_as("[0.333333, X]", number => Deque.of([third, number]))
   expect_shown_as(`{1: 0.333333, 2: X}`, number => Map.of_pairs([(2, number), (1, third)]))
-  expect_shown_as(`{1: 0.333333, 2: X}`, sorted_map)
+  expect_shown_as(`{1: 0.333333, 2: X}`, number => sorted_map([(1, third), (2, number)]))
   expect_shown_as(`Brush { flow: X, air: 0.333333 }`, flow => Brush { flow, air: third })
   expect_shown_as(`Job { ratio: X, brushes: [] }`, ratio => Job { ratio, brushes: [] })
   expect_shown_as(`mixed(X, "H1")`, number => Hardener.mixed(number, "H1"))

@@ -1,4 +1,5 @@
 import changeover { Recipe, Value }
+import ./helpers { nan }
 
 data Bell { speed: F64 = 45.0, hose_set: Int = 1, shaping_air: Int = 200 }
 data Coat { flow: Int = 300, bell: Bell = Bell {}, color: Text = "white", fan_air: Int = 280 }
@@ -9,8 +10,6 @@ Bell is Recipe { hose_set as :wetted }
 Coat is Recipe { color as :wetted }
 Arm is Recipe {}
 Cell is Recipe {}
-
-const nan = 0.0 / 0.0
 
 fn printed_steps<R: Recipe>(current: R, next: R) -> List<Text> {
   changeover.steps(current, next).map(step => "{step}")

@@ -2,6 +2,7 @@
 // `is Recipe` line, which is a path of its own through the package.
 
 import changeover { Recipe }
+import ./helpers { printed }
 
 type Bell { speed: F64, hose_set: Int }
 data Rack { spares: Deque<Bell?> }
@@ -17,7 +18,7 @@ test "in a deque, one is opened where both sides have it, and is otherwise shown
   current = Rack { spares: Deque<Bell?>.of([bell(0.3, 1), none]) }
   next = Rack { spares: Deque<Bell?>.of([bell(0.1 + 0.2, 1), bell(1.0 / 3.0, 2), none]) }
 
-  expect "{changeover.sheet(current, next)}" == `
+  expect printed(current, next) == `
     full flush
     refill: spares
       spares[0].speed: 0.3 -> 0.30000000000000004
@@ -29,7 +30,7 @@ test "in a deque, one is opened where both sides have it, and is otherwise shown
 test "in a tuple, rounding can't hide a change of speed" {
   (current, next) = (Stand { spare: (1, bell(0.3, 1)) }, Stand { spare: (1, bell(0.1 + 0.2, 1)) })
 
-  expect "{changeover.sheet(current, next)}" == `
+  expect printed(current, next) == `
     full flush
     refill: spare
       spare: (1, Bell { speed: 0.3, hose_set: 1 }) -> (1, Bell { speed: 0.30000000000000004, hose_set: 1 })

@@ -2,6 +2,7 @@
 // shares nothing with the package.
 
 import changeover { Change, Recipe, Value }
+import ./helpers { Unmarked }
 
 // These have so few values that two recipes often agree in part.
 type Small = Int where 0 <= it <= 1
@@ -129,15 +130,11 @@ type Knot =
   | members(Set<(Small??, Text)>)
   | entries(Map<Bool??, Knot>)
 
-data Only<T> { value: T }
-
-Only<T: Value> is Recipe {}
-
 // Two values that differ are each one side of a change, so this compares every pair's texts.
 fn expect_none_read_alike<T: Value + Copy>(values: [T]) {
   for a in values {
     for b in values {
-      for entry in changeover.sheet(Only { value: a }, Only { value: b }).steps {
+      for entry in changeover.sheet(Unmarked { value: a }, Unmarked { value: b }).steps {
         expect not entry.changes.is_empty()
         expect entry.changes.all(change => change.old_value != change.new_value)
         expect "{entry}".lines().size == 1 + entry.changes.size

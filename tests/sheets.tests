@@ -1,8 +1,7 @@
 import big { Nat }
 import changeover { Change, Recipe }
 import sorted { SortedMap }
-
-const nan = 0.0 / 0.0
+import ./helpers { nan, printed, sorted_map }
 
 data Brush { flow: Int, air: Int }
 data Job { brushes: List<Brush> = [], color: Text = "white", rate: F64 = 320.0 }
@@ -10,7 +9,6 @@ data Job { brushes: List<Brush> = [], color: Text = "white", rate: F64 = 320.0 }
 Job is Recipe { color as :wetted }
 
 fn brush(flow: Int, air: Int) -> Brush { Brush { flow, air } }
-fn printed<R: Recipe>(current: R, next: R) -> Text { "{changeover.sheet(current, next)}" }
 
 test "a mistyped flow stands out among forty brushes" {
   current = Job { brushes: List.filled_by(40, at => brush(200 + at, 300)) }
@@ -149,16 +147,13 @@ test "big numbers, decimals and optionals don't count as integers, and go by the
     `
 }
 
-data Zoned { zones: SortedMap<Text, F64> = SortedMap.new() }
+data Zoned { zones: SortedMap<Text, F64> }
 
 Zoned is Recipe { zones as :wetted }
 
 test "a sorted map's keys go by their escaped text, and not in its own order" {
-  var current = Zoned {}, next = Zoned {}
-  _ = current.zones.put("hoods", 1.0)
-  _ = current.zones.put("roof", 0.3)
-  _ = next.zones.put("hood\u{a0}", 2.0 / 3.0)
-  _ = next.zones.put("roof", 0.1 + 0.2)
+  current = Zoned { zones: sorted_map<Text, F64>([("hoods", 1.0), ("roof", 0.3)]) }
+  next = Zoned { zones: sorted_map<Text, F64>([("hood\u{a0}", 2.0 / 3.0), ("roof", 0.1 + 0.2)]) }
 
   expect printed(current, next) == `
     full flush

@@ -6,6 +6,7 @@ import changeover { Recipe, Value }
 import time
 import uuid { Uuid }
 import zone { LocalTime }
+import ./helpers { Unmarked, printed }
 
 data Run { batch: Uuid, starts: LocalTime, robot: Addr, count: Integer, ends: LocalTime? }
 
@@ -35,7 +36,7 @@ test "a UUID, a local time, an IP address and a big number are each one value" {
     ends: january(8, 6),
   }
 
-  expect "{changeover.sheet(current, next)}" == `
+  expect printed(current, next) == `
     full flush
     refill: batch
       batch: 6ba7b810-9dad-11d1-80b4-00c04fd430c8 -> 6ba7b811-9dad-11d1-80b4-00c04fd430c8
@@ -50,12 +51,8 @@ test "a UUID, a local time, an IP address and a big number are each one value" {
     `
 }
 
-data Only<T> { value: T }
-
-Only<T: Value> is Recipe {}
-
 fn changes<T: Value>(take current: T, take next: T) -> List<Text> {
-  sheet = changeover.sheet(Only<T> { value: current }, Only<T> { value: next })
+  sheet = changeover.sheet(Unmarked<T> { value: current }, Unmarked<T> { value: next })
   sheet.steps.flat_map(entry => entry.changes.map(change => "{change}"))
 }
 

@@ -1,8 +1,9 @@
 // How texts and characters are escaped on a sheet.
 
-import changeover { Recipe, Value }
+import changeover { Recipe }
 import json
 import unicode
+import ./helpers { printed, text_of }
 
 data Job { color: Text, note: Text, zones: Map<Text, Int> }
 data Labels { names: List<Text> }
@@ -18,7 +19,7 @@ test "a hard space and a zero-width space show, in a key too" {
     zones: Map.of_pairs([("hood\u{a0}", 1)]),
   }
 
-  expect "{changeover.sheet(current, next)}" == `
+  expect printed(current, next) == `
     full flush
     refill: color
       color: "RAL 9010" -> "RAL\u00a09010"
@@ -34,20 +35,12 @@ test "a loose accent and a tag show, and other letters stay as they are" {
   current = Labels { names: ["caf\u{e9}", "weiß", "白"] }
   next = Labels { names: ["cafe\u{301}", "weiß\u{e0001}", "赤"] }
 
-  expect "{changeover.sheet(current, next)}" == `
+  expect printed(current, next) == `
     adjust: names
       names[0]: "café" -> "cafe\u0301"
       names[1]: "weiß" -> "weiß\udb40\udc01"
       names[2]: "白" -> "赤"
     `
-}
-
-data Only<T> { value: T? }
-
-Only<T: Value> is Recipe {}
-
-fn text_of<T: Value>(take value: T) -> Text {
-  changeover.sheet(Only<T> { value: none }, Only<T> { value }).steps[0].changes[0].new_value
 }
 
 // A plain model, which is written from the rules and goes by each character's category.
