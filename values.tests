@@ -1,4 +1,6 @@
-import json
+// How values are shown and opened. Texts, floats and standard values such as dates have files of
+// their own in tests/.
+
 import ./tests/helpers { nan, sorted_map, text_of }
 
 data Brush { flow: Int, air: Int }
@@ -12,22 +14,6 @@ test "numbers and truth values are shown as they print, and only floats are roun
   expect text_of(F32(0.1)) == "0.1"
   expect text_of((0.0 / 0.0, -F64.infinity(), -0.0)) == "(NaN, -Infinity, 0)"
   expect text_of((u8(65), u64.max_value(), i8(-1), true)) == "(65, 18446744073709551615, -1, true)"
-}
-
-test "a text or a character is quoted as in JSON" {
-  literal: Literal = "red"
-
-  expect text_of("red \n") == `"red \n"`
-  expect text_of(Text("a \"b\" \\ é\t\u{1}")) == `"a \"b\" \\ é\t\u0001"`
-  expect text_of((literal, Char('"'), Char('\n'))) == `("red", "\"", "\n")`
-  expect text_of("\u{b}\u{85}\u{2028}\u{2029}") == `"\u000b\u0085\u2028\u2029"`
-}
-
-test "a shown text is on one line, and reads back" (text: Text) {
-  expect json.try_decode<Text>(text_of(text)) == text
-  expect text_of(text)
-    .char_list()
-    .all(char => char >= ' ' and char is not '\u{85}' | '\u{2028}' | '\u{2029}')
 }
 
 test "records, tuples, lists and variants have the usual forms" {
@@ -130,14 +116,6 @@ test "other keys and members go by the bytes of their shown text" {
   expect text_of((Set<Int>(), Map<Int, Int>())) == `({}, {})`
 }
 
-test "dates, times and durations are shown as they print" {
-  expect text_of(time.Date { year: 2027, month: 1, day: 7 }) == "2027-01-07"
-  expect text_of(time.YearMonth { year: 2027, month: 1 }) == "2027-01"
-  expect text_of(time.TimeOfDay { hour: 6, minute: 0, second: 0, ms: 5 }) == "06:00:00.005"
-  expect text_of((1500ms, time.NanoDuration { ns: 1 })) == "(1.5s, 1ns)"
-  expect text_of(Moment.epoch() + 1us) == "1970-01-01T00:00:00.000001Z"
-}
-
 fn changes_of<T: Value>(current: T, next: T) -> List<Text> {
   current.sheet_changes(next, "x").map(change => "{change}")
 }
@@ -198,13 +176,10 @@ test "a missing value, an inner one and a missing position are told apart" {
   expect changes_of<Map<Int, Int?>>(Map.of_pairs([(1, none)]), Map()) == ["x[1]: none -> (absent)"]
 }
 
-test "a tuple, a set, a variant or a date is one value" {
-  date = time.Date { year: 2027, month: 1, day: 7 }
-
+test "a tuple, a set or a variant is one value" {
   expect changes_of((1, [2]), (1, [3])) == ["x: (1, [2]) -> (1, [3])"]
   expect changes_of(Set.of([1, 2]), Set.of([3, 1])) == [`x: {1, 2} -> {1, 3}`]
   expect changes_of(Nozzle.fan(1), Nozzle.fan(2)) == ["x: fan(1) -> fan(2)"]
-  expect changes_of(date, time.Date { ..date, day: 8 }) == ["x: 2027-01-07 -> 2027-01-08"]
 }
 
 data Stage { flow: Int, next: Stage? }

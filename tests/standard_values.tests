@@ -1,4 +1,4 @@
-// Stet's own values that have public parts, but that a supervisor reads as one.
+// Stet's own values, such as dates and UUIDs, which a supervisor reads as one whatever their parts.
 
 import addr { Addr }
 import big { Integer, Nat }
@@ -6,7 +6,7 @@ import changeover { Recipe, Value }
 import time
 import uuid { Uuid }
 import zone { LocalTime }
-import ./helpers { Unmarked, printed }
+import ./helpers { Unmarked, printed, text_of }
 
 data Run { batch: Uuid, starts: LocalTime, robot: Addr, count: Integer, ends: LocalTime? }
 
@@ -54,6 +54,19 @@ test "a UUID, a local time, an IP address and a big number are each one value" {
 fn changes<T: Value>(take current: T, take next: T) -> List<Text> {
   sheet = changeover.sheet(Unmarked<T> { value: current }, Unmarked<T> { value: next })
   sheet.steps.flat_map(entry => entry.changes.map(change => "{change}"))
+}
+
+test "dates, times and durations are shown as they print" {
+  expect text_of(time.Date { year: 2027, month: 1, day: 7 }) == "2027-01-07"
+  expect text_of(time.YearMonth { year: 2027, month: 1 }) == "2027-01"
+  expect text_of(time.TimeOfDay { hour: 6, minute: 0, second: 0, ms: 5 }) == "06:00:00.005"
+  expect text_of((1500ms, time.NanoDuration { ns: 1 })) == "(1.5s, 1ns)"
+  expect text_of(Moment.epoch() + 1us) == "1970-01-01T00:00:00.000001Z"
+}
+
+test "a date is one value" {
+  date = time.Date { year: 2027, month: 1, day: 7 }
+  expect changes(date, time.Date { ..date, day: 8 }) == ["value: 2027-01-07 -> 2027-01-08"]
 }
 
 // However the two are held, each is one value that's shown as it prints.

@@ -11,6 +11,15 @@ data Labels { names: List<Text> }
 Job is Recipe { color as :wetted }
 Labels is Recipe {}
 
+test "a text or a character is quoted as in JSON" {
+  literal: Literal = "red"
+
+  expect text_of("red \n") == `"red \n"`
+  expect text_of(Text("a \"b\" \\ é\t\u{1}")) == `"a \"b\" \\ é\t\u0001"`
+  expect text_of((literal, Char('"'), Char('\n'))) == `("red", "\"", "\n")`
+  expect text_of("\u{b}\u{85}\u{2028}\u{2029}") == `"\u000b\u0085\u2028\u2029"`
+}
+
 test "a hard space and a zero-width space show, in a key too" {
   current = Job { color: "RAL 9010", note: "red", zones: Map.of_pairs([("hood", 1)]) }
   next = Job {
@@ -72,12 +81,14 @@ fn expect_escaped(text: Str) {
   shown = text_of(Text(text))
   expect shown == model(text)
   expect json.try_decode<Text>(shown) == Text(text)
+  expect shown.char_list()
+    .all(char => char >= ' ' and char is not '\u{85}' | '\u{2028}' | '\u{2029}')
 
   // The harm to rule out: two texts that only differ in how their accents are stored look alike.
   expect shown.is_ascii() or unicode.nfc(text) == text
 }
 
-test "every character is escaped by the rules, and reads back" {
+test "every character is escaped by the rules, stays on one line, and reads back" {
   set_time_limit(120s)
   for code in 0..=0x10ffff {
     char = Char.of(u32(code)) else continue
