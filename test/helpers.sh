@@ -14,8 +14,42 @@ start_project() {
   head -n 1 "$package/package.stet" > package.stet
 }
 
-start_project "$scratch/program"
-stet add "$package" shop/changeover > /dev/null
+# Adds the package to this project under the name $1. `stet add` exits with 3 if it has installed a
+# package that doesn't build, which this one only may under another name.
+add_package() {
+  stet add "$package" "$1" > add.log 2>&1 || { [ $? = 3 ] && [ "$1" != shop/changeover ]; } \
+    || { cat add.log; exit 1; }
+}
+
+start_program() {
+  start_project "$scratch/program"
+  add_package shop/changeover
+}
+
+start_program
+
+# Writes the module $1.stet, with the declarations on standard input. If $2 is given, the module
+# imports the package by that name.
+write_module() {
+  mkdir -p "$(dirname "$1")"
+  {
+    echo 'pub module'
+    if [ -n "$2" ]; then echo "import $2 { Recipe, Value }"; fi
+    cat
+  } > "$1.stet"
+}
+
+# Writes a new package in $vendor, whose one module is as for `write_module`.
+write_vendor() (
+  start_project "$vendor"
+  if [ -n "$2" ]; then add_package "$2"; fi
+  write_module "$@"
+)
+
+# Checks the vendor's package as its author would.
+check_vendor() {
+  (cd "$vendor" && stet check) > build.log 2>&1
+}
 
 # Builds a program whose main is $1, with the declarations on standard input.
 build() {
@@ -44,13 +78,17 @@ expect_sheet() {
   [ "$sheet" = "$1" ] || { printf 'expected the sheet\n%s\nbut got\n%s\n' "$1" "$sheet"; exit 1; }
 }
 
+# Expects the command after $1 to fail, and to leave the words $1 in build.log.
+expect_failure() {
+  words=$1
+  shift
+  if "$@"; then echo "expected '$words', but it passed"; exit 1; fi
+  grep -qF "$words" build.log || { echo "expected '$words', but got:"; cat build.log; exit 1; }
+}
+
 # Expects the refusal $1 of the recipe $2, where it's given to `steps` or to the function $3.
 expect_refusal() {
-  if build "  _ = changeover.${3:-steps}($2, $2)"; then
-    echo "expected '$1', but the program was built"
-    exit 1
-  fi
-  grep -qF "$1" build.log || { echo "expected '$1', but got:"; cat build.log; exit 1; }
+  expect_failure "$1" build "  _ = changeover.${3:-steps}($2, $2)"
 }
 
 # Prints each way for a field to hold the type $1 inside another type, one to a line.

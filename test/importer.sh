@@ -3,8 +3,6 @@
 set -e
 . test/helpers.sh
 
-library=$scratch/library
-
 # A recipe's private fields are compared if its line lends them.
 expect_steps 'flush,refill color,adjust flow' 'Coat { flow: 1, color: 1 }' 'Coat { flow: 2, color: 2 }' <<'END'
 pub type Coat { flow: Int, color: Int }
@@ -320,11 +318,8 @@ END
 
 # Only another package can lend its own types, so they're compared by `==`. A bare `is Equal` or
 # `is Ordered` hides nothing.
-(start_project "$vendor")
-cat > "$vendor/paints.stet" <<END
-pub module
+write_vendor paints shop/changeover <<END
 import json { Json }
-import shop/changeover
 
 pub type Mix { ratio: F64 }
 Mix is Equal
@@ -383,7 +378,6 @@ Lot is Json { skip cache }
 $paint
 $blind_equals
 END
-(cd "$vendor" && stet add "$package" shop/changeover > /dev/null)
 stet add "$vendor" vendor/paints > /dev/null
 
 coat='import vendor/paints { Code, Mix }
@@ -596,19 +590,16 @@ Stage is changeover.Recipe { may read; next as :wetted }
 END
 stet release > build.log 2>&1 || { cat build.log; exit 1; }
 
-# Checks a package that declares the recipes on standard input, and never calls `steps` itself.
-check_library() {
-  { printf 'pub module\nimport shop/changeover\n'; cat; } > "$library/recipes.stet"
-  (cd "$library" && stet check) > build.log 2>&1
+# Each of these checks a package that has the recipes on standard input, and never calls `steps`.
+expect_library_passes() {
+  write_vendor recipes shop/changeover
+  check_vendor || { cat build.log; exit 1; }
 }
 
 expect_library_refusal() {
-  if check_library; then echo "expected '$1', but the package passed"; exit 1; fi
-  grep -qF "$1" build.log || { echo "expected '$1', but got:"; cat build.log; exit 1; }
+  write_vendor recipes shop/changeover
+  expect_failure "$1" check_vendor
 }
-
-(start_project "$library")
-(cd "$library" && stet add "$package" shop/changeover > /dev/null)
 
 # Its importers would take its closed records on trust, so it's refused where it's written.
 expect_library_refusal "Mix doesn't lend its contents" <<'END'
@@ -623,7 +614,7 @@ recipes='pub data Bell { hose_set: Int = 0 }
 pub Bell is changeover.Recipe { may read; hose_set as :wetted }
 pub data Coat { bells: Set<Bell>, flow: Int = 0 }'
 
-check_library <<END || { cat build.log; exit 1; }
+expect_library_passes <<END
 $recipes
 pub Coat is changeover.Recipe { may read; bells as :wetted }
 END
@@ -657,7 +648,7 @@ pub Coat is changeover.Recipe { may read }
 END
 
 # Another package's recipe has its own marks too, if its line is `pub`.
-check_library <<'END' || { cat build.log; exit 1; }
+expect_library_passes <<'END'
 pub type Bell<T> { speed: T, hose_set: Int }
 pub Bell<T: changeover.Value> is changeover.Recipe { may read; hose_set as :wetted }
 pub fn Bell.new(take speed: T, hose_set: Int) -> Bell<T> { Bell { speed, hose_set } }
@@ -665,7 +656,7 @@ pub fn Bell.new(take speed: T, hose_set: Int) -> Bell<T> { Bell { speed, hose_se
 pub type Gun { hose_set: Int }
 Gun is changeover.Recipe { may read; hose_set as :wetted }
 END
-stet add "$library" plant/recipes > /dev/null
+stet add "$vendor" plant/recipes > /dev/null
 
 expect_steps 'flush,refill bell.hose_set,adjust bell.speed' 'coat(1)' 'coat(2)' <<'END'
 import plant/recipes { Bell }

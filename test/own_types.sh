@@ -3,12 +3,6 @@
 set -e
 . test/helpers.sh
 
-# Writes the module $1.stet, with the declarations on standard input.
-write_module() {
-  mkdir -p "$(dirname "$1")"
-  { printf 'pub module\nimport shop/changeover { Recipe, Value }\n'; cat; } > "$1.stet"
-}
-
 echo 'folder plant restricted' >> package.stet
 
 head='pub data Bell { speed: Int = 1, hose_set: Int = 1 }
@@ -23,7 +17,7 @@ pub type Mix { paint: Paint }
 Mix is Equal
 pub fn mix(tint: Int) -> Mix { Mix { paint: Paint { base: 1, tint } } }'
 
-write_module plant/plant <<END
+write_module plant/plant shop/changeover <<END
 $head
 pub data Coat { head: Head }
 pub Coat is Recipe { may read }
@@ -31,7 +25,7 @@ END
 echo 'import plant' | expect_refusal "Head doesn't lend its contents" \
   'plant.Coat { head: plant.head(1) }'
 
-write_module plant/plant <<END
+write_module plant/plant shop/changeover <<END
 $mix
 pub data Coat { mix: Mix }
 pub Coat is Recipe { may read; mix as :wetted }
@@ -59,7 +53,7 @@ for module in plant/codes src/codes; do
 pub ColorCode is AsStr'; do
     for lines in '' "$lent" "$short" "$lent
 $short"; do
-      write_module $module <<END
+      write_module $module shop/changeover <<END
 pub type ColorCode { text: Text }
 ColorCode is Equal
 pub fn code(text: Str) -> ColorCode { ColorCode { text } }
@@ -98,14 +92,13 @@ write_lent() (
   {
     printf '%s\n' "$head" "$mix"
     for name; do echo "pub $name is Value { may read }"; done
-  } | write_module "$module"
+  } | write_module "$module" shop/changeover
 )
 
 # Wherever the program declares a record, it's refused until it lends its fields, and then a change
 # inside it is found. Each row has the entry in package.stet, the module, and how it's imported.
 while IFS='|' read -r entry module import; do
-  start_project "$scratch/program"
-  stet add "$package" shop/changeover > /dev/null
+  start_program
   echo "$entry" >> package.stet
 
   coat="import $import as parts
@@ -133,17 +126,13 @@ folder htm restricted|htm/htm|htm
 END
 
 # A vendor's safe string and a Url stay closed values.
-(
-  start_project "$vendor"
-  cat > paints.stet <<'END'
-pub module
+write_vendor paints <<'END'
 pub type Lot { text: Text }
 Lot is SafeString
 Lot is Equal
 Lot is Shown { fn text(self) -> Text { "lot {@text}" } }
 pub fn lot(number: Int) -> Lot { Lot { text: "{number}" } }
 END
-)
 stet add "$vendor" vendor/paints > /dev/null
 
 expect_sheet 'adjust: lot
@@ -157,12 +146,12 @@ fn coat(n: Int) -> Coat { Coat { lot: paints.lot(n), manual: "https://example.co
 END
 
 # The closed records of a package, even in its subfolders, and of Stet's libraries are accepted.
-(
-  start_project "$vendor"
-  printf 'pub module\nimport ./inner/codes\npub type Code = codes.Code\n' > paints.stet
-  mkdir inner
-  printf 'pub type Code { number: Int }\nCode is Equal\n' > inner/codes.stet
-)
+write_vendor paints <<'END'
+import ./inner/codes
+pub type Code = codes.Code
+END
+mkdir "$vendor/inner"
+printf 'pub type Code { number: Int }\nCode is Equal\n' > "$vendor/inner/codes.stet"
 stet add "$vendor" vendor/paints > /dev/null
 
 expect_steps '' 'Coat {}' 'Coat {}' <<'END'

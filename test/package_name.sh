@@ -9,15 +9,8 @@ add() {
   stet add "$@" > add.log 2>&1 || [ $? = 3 ] || { cat add.log; exit 1; }
 }
 
-# Writes a vendor's package, which adds this one as $1, with the declarations on standard input.
-write_vendor() (
-  start_project "$vendor"
-  add "$package" "$1"
-  { printf 'pub module\nimport %s { Recipe, Value }\n' "$1"; cat; } > bells.stet
-)
-
 # Starts a program that adds the package in the folder $1 as $2, and the vendor's with any flags.
-start_program() {
+start_with_vendor() {
   start_project "$scratch/program"
   add "$1" "$2"
   shift 2
@@ -40,19 +33,18 @@ refill: bell.hose_set
 # Stet hides the words of a refusal that's inside a package, and only shows its file's path.
 hint='must_be_added_as/shop/changeover'
 
-echo "$bell" | write_vendor shop/changeover
-start_program "$package" shop/changeover
+echo "$bell" | write_vendor bells shop/changeover
+start_with_vendor "$package" shop/changeover
 echo "$coat" | expect_sheet "$flushed" 'coat(1)' 'coat(2)'
 echo 'import vendor/bells' | expect_refusal_of_each 'holds another recipe' 'List<bells.Bell>'
 
-echo "$bell" | write_vendor paint/changeover
-start_program "$package" shop/changeover
+echo "$bell" | write_vendor bells paint/changeover
+start_with_vendor "$package" shop/changeover
 echo "$coat" | expect_refusal "$hint" 'coat(1)'
 echo 'import vendor/bells' | expect_refusal_of_each "$hint" 'List<bells.Bell>'
 
 # The vendor is told in full, at its own recipe.
-cd "$vendor"
-if stet check > build.log 2>&1; then echo "the vendor's package passed"; exit 1; fi
+expect_failure 'stet add PATH shop/changeover' check_vendor
 grep '^bells.stet' build.log | grep -qF 'stet add PATH shop/changeover' || { cat build.log; exit 1; }
 
 # However the two projects came by this package, and whatever kind of recipe the vendor's is, a new
@@ -85,19 +77,19 @@ echo '// A later version.' >> "$newer/plan.stet"
 
 for kind in "$bell" "$private_bell" "$generic_bell"; do
   for theirs in shop/changeover paint/changeover myshop/changeover; do
-    echo "$kind" | write_vendor $theirs
+    echo "$kind" | write_vendor bells $theirs
     for ours in shop/changeover plant/changeover; do
-      start_program "$package" $ours
+      start_with_vendor "$package" $ours
       expect_no_missed_flush $ours
     done
   done
 
   # With two versions under one name, the vendor shares ours, unless it's given a second copy.
-  echo "$kind" | write_vendor shop/changeover
-  start_program "$newer" shop/changeover
+  echo "$kind" | write_vendor bells shop/changeover
+  start_with_vendor "$newer" shop/changeover
   echo "$coat" | expect_sheet "$flushed" 'coat(1)' 'coat(2)'
 
-  start_program "$newer" shop/changeover --with-its shop/changeover
+  start_with_vendor "$newer" shop/changeover --with-its shop/changeover
   expect_no_missed_flush shop/changeover
 done
 
@@ -106,6 +98,6 @@ done
 start_project "$scratch/program"
 stet add "$package" author/changeover > add.log 2>&1 || { cat add.log; exit 1; }
 
-echo "$bell" | write_vendor author/changeover
-start_program "$package" shop/changeover
+echo "$bell" | write_vendor bells author/changeover
+start_with_vendor "$package" shop/changeover
 echo "$coat" | expect_refusal 'deps/vendor.bells/bells.stet:4:1: error: refused' 'coat(1)'
