@@ -5,6 +5,10 @@ scratch=$(mktemp -d)
 vendor=$scratch/vendor
 trap 'rm -rf "$scratch"' EXIT
 
+# A record whose own `equals` can't see its tint.
+blind_paint='pub type Paint { base: Int = 0, tint: Int = 0 }
+Paint is Equal { fn equals(self, other: Self) -> Bool { @base == other.base } }'
+
 # Makes an empty project in the folder $1, in place of any that's there, and goes to it.
 start_project() {
   cd "$scratch"
@@ -114,6 +118,7 @@ END
 }
 
 # Expects the refusal $1 whether that field is of the type $2, which has to be Ordered, or holds it.
+# It's unmarked, unless $3 gives its mark.
 expect_refusal_wherever_held() {
-  expect_refusal_of_each "$1" "$(echo "$2"; holders_of "$2")"
+  expect_refusal_of_each "$1" "$(echo "$2"; holders_of "$2")" "$3"
 }

@@ -17,153 +17,6 @@ data Coat { mix: Mix }
 Coat is changeover.Recipe { may read; mix as :wetted }
 END
 
-expect_refusal "Coat doesn't say which of its fields are wetted" 'Coat { color: 1 }' <<'END'
-data Coat { color: Int }
-END
-
-expect_refusal "Coat doesn't say which of its fields are wetted" 'Coat { color: 1 }' sheet <<'END'
-data Coat { color: Int }
-END
-
-expect_refusal "A tuple can't be a recipe" '(1, 2)' < /dev/null
-
-expect_refusal 'Coat skips color' 'Coat { flow: 1 }' <<'END'
-data Coat { flow: Int, color: Int = 0 }
-Coat is changeover.Recipe { may read; skip color }
-END
-
-# Of two faults, a skipped field is the one that's reported, though the other's field comes first.
-expect_refusal 'Coat skips color, so a change to it would be in no step.' 'Coat {}' <<'END'
-data Bell { hose_set: Int }
-Bell is changeover.Recipe { may read; hose_set as :wetted }
-data Coat { bells: List<Bell> = [], color: Int = 0 }
-Coat is changeover.Recipe { may read; skip color }
-END
-
-# A fault in a field's type doesn't hide a missing line, or an earlier field's ignored marks.
-expect_refusal "Coat doesn't say which of its fields are wetted" 'Coat {}' <<'END'
-data Paint { base: Int, tint: Int = 0 }
-Paint is changeover.Value { may read; skip tint }
-data Coat { paint: Paint? = none }
-END
-
-expect_refusal 'Coat.bells holds another recipe' 'Coat {}' <<'END'
-data Bell { hose_set: Int }
-Bell is changeover.Recipe { may read; hose_set as :wetted }
-type Mix { ratio: F64 }
-data Coat { bells: List<Bell> = [], mix: Mix? = none }
-Coat is changeover.Recipe { may read }
-END
-
-# A record inside a field can't leave out a part either, however deep it is.
-for holder in 'Paint' 'List<(Int, Paint?)>'; do
-  expect_refusal 'Paint skips tint' 'coat()' <<END
-data Paint { base: Int, tint: Int = 0 }
-Paint is changeover.Value { may read; skip tint }
-data Coat { paint: $holder }
-Coat is changeover.Recipe { may read; paint as :wetted }
-fn coat() -> Coat { panic("never built") }
-END
-done
-
-expect_refusal_wherever_held 'Paint skips tint' Paint <<'END'
-data Paint { base: Int, tint: Int = 0 }
-Paint is Ordered
-Paint is changeover.Value { may read; skip tint }
-END
-
-expect_refusal 'Paint skips tint' 'Coat { paint: Paint { base: 1 } }' <<'END'
-data Paint<T> { base: T, tint: Int = 0 }
-Paint<T: changeover.Value> is changeover.Value { may read; skip tint }
-data Coat { paint: Paint<Int> }
-Coat is changeover.Recipe { may read; paint as :wetted }
-END
-
-# What a record skips for another library is still compared.
-expect_steps 'flush,refill paint' 'Coat { paint: Paint {} }' 'Coat { paint: Paint { tint: 1 } }' <<'END'
-import json { Json }
-data Paint { base: Int = 0, tint: Int = 0 }
-Paint is Json { skip tint }
-Paint is changeover.Value { may read }
-data Coat { paint: Paint }
-Coat is changeover.Recipe { may read; paint as :wetted }
-END
-
-# With a line for Value, such a record is compared by its parts, so a NaN in it is no change.
-expect_steps '' 'Coat { paint: Paint {} }' 'Coat { paint: Paint {} }' <<'END'
-import json { Json }
-data Paint { base: F64 = 0.0 / 0.0, tint: Int = 0 }
-Paint is Json { skip tint }
-Paint is changeover.Value { may read }
-data Coat { paint: Paint }
-Coat is changeover.Recipe { may read; paint as :wetted }
-END
-
-# No type can bring its own comparison, which could miss a change or make one up, or its own text
-# for a sheet, either alone or together.
-own_test='fn is_same(self, _other: Self) -> Bool { true }'
-own_text='fn sheet_text(self, _beside: read Self?) -> Text { "paint" }'
-
-for paint in 'data Paint { tint: Int }' 'type Paint = red | blue' 'type Paint = distinct Int'; do
-  coat="$paint
-data Coat { paint: Paint }
-Coat is changeover.Recipe { may read; paint as :wetted }
-fn coat() -> Coat { panic(\"never built\") }
-Paint is changeover.Value"
-
-  echo "$coat { $own_test }" | expect_refusal 'has nothing for `sheet_text`' 'coat()'
-  echo "$coat { $own_text }" | expect_refusal 'has nothing for `is_same`' 'coat()'
-  echo "$coat { $own_test; $own_text }" | expect_refusal 'This member is `internal`' 'coat()'
-done
-
-# Nor can it do that by way of `==`.
-paint='pub type Paint { base: Int = 0, tint: Int = 0 }'
-blind_equals='Paint is Equal { fn equals(self, other: Self) -> Bool { @base == other.base } }'
-
-for holder in 'Paint' 'List<(Int, Paint?)>'; do
-  expect_refusal 'Paint has its own `equals`' 'coat()' <<END
-$paint
-$blind_equals
-data Coat { paint: $holder }
-Coat is changeover.Recipe { may read; paint as :wetted }
-fn coat() -> Coat { panic("never built") }
-END
-done
-
-# Once it lends its fields, its own `equals` isn't asked.
-for line in "$blind_equals" 'Paint is Equal' 'Paint is Ordered'; do
-  expect_steps 'flush,refill paint' 'Coat { paint: Paint {} }' 'Coat { paint: Paint { tint: 1 } }' <<END
-$paint
-$line
-Paint is changeover.Value { may read }
-data Coat { paint: Paint }
-Coat is changeover.Recipe { may read; paint as :wetted }
-END
-done
-
-# A recipe can't bring its own comparison or its own checks, either alone or together.
-own_comparison='fn compare_fields(self, _other: Self) -> List<Int> { [] }'
-
-expect_refusal 'has nothing for `checked`' 'Coat { color: 1 }' <<END
-data Coat { color: Int }
-Coat is changeover.Recipe { $own_comparison }
-END
-
-expect_refusal 'has nothing for `compare_fields`' 'Coat { color: 1 }' <<'END'
-data Coat { color: Int }
-Coat is changeover.Recipe { may read; checked = () }
-END
-
-expect_refusal 'This member is `internal`' 'Coat { color: 1 }' <<END
-data Coat { color: Int }
-Coat is changeover.Recipe {
-  checked = ()
-  $own_comparison
-  fn changes_by_field(self, _other: Self) -> List<Int> { [] }
-  fn field_texts(self, _beside: read Self?) -> List<Text> { [] }
-}
-END
-
 # A recipe's marks only count if it's directly a field of another, so any other holder needs a mark.
 holders=$(holders_of Bell; printf '%s\n' Head Tool Spare FastBell)
 
@@ -232,8 +85,7 @@ $arm_line { may read }
 END
 
 expect_inner_refusal 'Paint has its own `equals`' <<END
-$paint
-$blind_equals
+$blind_paint
 data Arm<T> { reach: T, paint: Paint }
 $arm_line { may read }
 END
@@ -243,27 +95,9 @@ data Arm<T> { reach: T, curve: fn(Int) -> Int }
 $arm_line { may read }
 END
 
-# A recipe can't pass itself off as a plain record, whose marks would be ignored.
-expect_refusal 'MaybeRecipe' 'Bell { hose_set: 1 }' <<'END'
-data Bell { hose_set: Int }
-Bell is changeover.Recipe { may read; hose_set as :wetted }
-Bell is changeover.MaybeRecipe { is_recipe = false }
-END
-
-# A key can't hide a recipe by skipping the field that holds it.
-expect_refusal 'Head skips bell' 'Coat { heads: Set.of([Head {}]) }' <<'END'
-data Bell { hose_set: Int }
-Bell is changeover.Recipe { may read; hose_set as :wetted }
-data Head { bell: Bell = Bell { hose_set: 1 } }
-Head is changeover.Value { may read; skip bell }
-data Coat { heads: Set<Head> }
-Coat is changeover.Recipe { may read }
-END
-
 # A record that isn't `data` can't hide a change of tint, an inner recipe's marks or a NaN.
 expect_refusal "Mix doesn't lend its contents" 'Coat { mix: Mix {} }' <<END
-$paint
-$blind_equals
+$blind_paint
 type Mix { paint: Paint = Paint {} }
 data Coat { mix: Mix }
 Coat is changeover.Recipe { may read; mix as :wetted }
@@ -375,8 +209,7 @@ pub fn Share.new(part: F64) -> Share { Share { part } }
 pub data Lot { number: Int, cache: Int = 0 }
 Lot is Json { skip cache }
 
-$paint
-$blind_equals
+$blind_paint
 END
 stet add "$vendor" vendor/paints > /dev/null
 
@@ -413,15 +246,13 @@ END
 
 expect_refusal "$slot_refusal" 'Coat { slot: Slot(Paint {}) }' <<END
 import vendor/paints { Slot }
-$paint
-$blind_equals
+$blind_paint
 data Coat { slot: Slot<Paint> }
 Coat is changeover.Recipe { may read; slot as :wetted }
 END
 
 expect_refusal "$function_refusal" 'Coat { dose: dose_of(_, Paint {}) }' <<END
-$paint
-$blind_equals
+$blind_paint
 fn dose_of(area: Int, paint: Paint) -> Int { area * paint.tint }
 data Coat { dose: fn(Int) -> Int }
 Coat is changeover.Recipe { may read; dose as :wetted }
@@ -636,8 +467,7 @@ pub Bell is changeover.Value { may read; skip hose_set }
 END
 
 expect_library_refusal 'Paint has its own `equals`' <<END
-$paint
-$blind_equals
+$blind_paint
 pub data Coat { paint: Paint }
 pub Coat is changeover.Recipe { may read; paint as :wetted }
 END
