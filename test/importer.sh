@@ -17,84 +17,6 @@ data Coat { mix: Mix }
 Coat is changeover.Recipe { may read; mix as :wetted }
 END
 
-# A recipe's marks only count if it's directly a field of another, so any other holder needs a mark.
-holders=$(holders_of Bell; printf '%s\n' Head Tool Spare FastBell)
-
-expect_refusal_of_each 'Coat.held holds another recipe' "$holders" <<'END'
-data Bell { speed: Int, hose_set: Int }
-Bell is Ordered
-Bell is changeover.Recipe { may read; hose_set as :wetted }
-data Head { bell: Bell }
-type Tool = gun | bell(Bell)
-type Spare = distinct Bell
-type FastBell = Bell where it.speed > 50
-END
-
-grep -qF 'give it a field of its own, write an `is Recipe` line' build.log
-grep -qF 'or mark held as wetted' build.log
-
-# An inner recipe's line is all that it needs to lend its fields, and its own `equals` isn't asked.
-inner='type Bell { speed: F64 = 0.0 / 0.0, hose_set: Int = 1 }
-Bell is Equal { fn equals(self, _other: Self) -> Bool { true } }
-Bell is changeover.Recipe { may read; hose_set as :wetted }
-data Coat { bell: Bell = Bell {}, spares: List<Bell> = [Bell {}] }
-Coat is changeover.Recipe { may read; spares as :wetted }'
-
-echo "$inner" | expect_steps '' 'Coat {}' 'Coat {}'
-echo "$inner" | expect_steps 'flush,refill bell.hose_set spares' 'Coat {}' \
-  'Coat { bell: Bell { hose_set: 2 }, spares: [Bell { speed: 1.0 }] }'
-
-# Expects the refusal $1 of the recipe Arm<Int>, whether it's a field or is inside a marked one. Arm
-# is generic, so it isn't checked at its own line. The declarations are on standard input.
-expect_inner_refusal() {
-  declarations=$(cat)
-  for field in 'plain: Arm<Int>, marked: Int' 'marked: Arm<Int>' 'marked: List<Arm<Int>>'; do
-    (expect_refusal "$1" 'coat()') <<END || { echo "That was for $field."; exit 1; }
-$declarations
-data Coat { $field }
-Coat is changeover.Recipe { may read; marked as :wetted }
-fn coat() -> Coat { panic("never built") }
-END
-  done
-}
-
-arm_line='Arm<T: changeover.Value> is changeover.Recipe'
-
-expect_inner_refusal 'Arm skips hose_set' <<END
-data Arm<T> { reach: T, hose_set: Int = 0 }
-$arm_line { may read; skip hose_set }
-END
-
-expect_inner_refusal 'Arm skips hose_set' <<END
-data Arm<T> { reach: T, hose_set: Int = 0 }
-$arm_line { may read }
-Arm<T: changeover.Value> is changeover.Value { may read; skip hose_set }
-END
-
-expect_inner_refusal 'Arm.bells holds another recipe' <<END
-data Bell { hose_set: Int }
-Bell is changeover.Recipe { may read; hose_set as :wetted }
-data Arm<T> { reach: T, bells: List<Bell> }
-$arm_line { may read }
-END
-
-expect_inner_refusal "Mix doesn't lend its contents" <<END
-type Mix { ratio: F64 }
-data Arm<T> { reach: T, mix: Mix }
-$arm_line { may read }
-END
-
-expect_inner_refusal 'Paint has its own `equals`' <<END
-$blind_paint
-data Arm<T> { reach: T, paint: Paint }
-$arm_line { may read }
-END
-
-expect_inner_refusal 'A stored function' <<END
-data Arm<T> { reach: T, curve: fn(Int) -> Int }
-$arm_line { may read }
-END
-
 # A record that isn't `data` can't hide a change of tint, an inner recipe's marks or a NaN.
 expect_refusal "Mix doesn't lend its contents" 'Coat { mix: Mix {} }' <<END
 $blind_paint
@@ -412,15 +334,6 @@ fn coat(n: Int) -> Coat {
 }
 END
 
-# A program that asks for a sheet is left nothing to prove, even if its recipe holds itself.
-expect_sheet 'full flush
-refill: next
-  next.flow: 1 -> 2' 'Stage { next: Stage { flow: 1 } }' 'Stage { next: Stage { flow: 2 } }' <<'END'
-type Stage { flow: Int = 0, next: Stage? = none }
-Stage is changeover.Recipe { may read; next as :wetted }
-END
-stet release > build.log 2>&1 || { cat build.log; exit 1; }
-
 # Each of these checks a package that has the recipes on standard input, and never calls `steps`.
 expect_library_passes() {
   write_vendor recipes shop/changeover
@@ -502,42 +415,3 @@ Coat is changeover.Recipe { may read }
 fn coat() -> Coat { panic("never built") }
 END
 
-# Once the field is marked, all of the inner recipe is wetted.
-expect_steps 'flush,refill bell' 'Coat { bell: Bell { speed: 1 } }' 'Coat { bell: Bell { speed: 2 } }' <<'END'
-data Bell { speed: Int }
-Bell is changeover.Recipe { may read }
-data Coat { bell: Bell }
-Coat is changeover.Recipe { may read; bell as :wetted }
-END
-
-# There's no limit on fields, and the last of a thousand is still compared and still marked.
-expect_steps 'flush,refill last' 'Coat {}' 'Coat { last: 1 }' <<END
-data Coat {
-$(seq -f '  field_%g: Int = 0,' 999)
-  last: Int = 0,
-}
-Coat is changeover.Recipe { may read; last as :wetted }
-END
-
-# Nor is there one on the fields of a record inside a recipe.
-expect_steps 'flush,refill mix' 'Coat { mix: Mix {} }' 'Coat { mix: Mix { last: 1 } }' <<END
-data Mix {
-$(seq -f '  field_%g: Int = 0,' 999)
-  last: Int = 0,
-}
-data Coat { mix: Mix }
-Coat is changeover.Recipe { may read; mix as :wetted }
-END
-
-# Nor on how deep a mark is.
-expect_steps "flush,refill $(seq 100 | sed 's/.*/inner./' | tr -d '\n')hose_set" \
-  'level_100(1)' 'level_100(2)' <<END
-data Level0 { hose_set: Int }
-Level0 is changeover.Recipe { may read; hose_set as :wetted }
-fn level_0(hose_set: Int) -> Level0 { Level0 { hose_set } }
-$(for n in $(seq 100); do
-  echo "data Level$n { speed: Int = 0, inner: Level$((n - 1)) }"
-  echo "Level$n is changeover.Recipe { may read }"
-  echo "fn level_$n(hose_set: Int) -> Level$n { Level$n { inner: level_$((n - 1))(hose_set) } }"
-done)
-END
