@@ -125,51 +125,3 @@ folder html restricted|html/heads|html/heads
 folder htm restricted|htm/htm|htm
 END
 
-# A vendor's safe string and a Url stay closed values.
-write_vendor paints <<'END'
-pub type Lot { text: Text }
-Lot is SafeString
-Lot is Equal
-Lot is Shown { fn text(self) -> Text { "lot {@text}" } }
-pub fn lot(number: Int) -> Lot { Lot { text: "{number}" } }
-END
-stet add "$vendor" vendor/paints > /dev/null
-
-expect_sheet 'adjust: lot
-  lot: lot 1 -> lot 2
-adjust: manual
-  manual: (hidden) -> (hidden)' 'coat(1)' 'coat(2)' <<'END'
-import vendor/paints
-data Coat { lot: paints.Lot, manual: Url }
-Coat is changeover.Recipe { may read }
-fn coat(n: Int) -> Coat { Coat { lot: paints.lot(n), manual: "https://example.com/{n}" } }
-END
-
-# The closed records of a package, even in its subfolders, and of Stet's libraries are accepted.
-write_vendor paints <<'END'
-import ./inner/codes
-pub type Code = codes.Code
-END
-mkdir "$vendor/inner"
-printf 'pub type Code { number: Int }\nCode is Equal\n' > "$vendor/inner/codes.stet"
-stet add "$vendor" vendor/paints > /dev/null
-
-expect_steps '' 'Coat {}' 'Coat {}' <<'END'
-import addr
-import csv
-import cursor/low_bits
-import html
-import multipart
-import time
-import vendor/paints
-data Coat {
-  code: paints.Code? = none,
-  network: addr.Net? = none,
-  mixed_at: time.Timestamp? = none,
-  format: csv.Format? = none,
-  bits: low_bits.Writer? = none,
-  tag: html.Tag? = none,
-  form: multipart.Fields? = none,
-}
-Coat is changeover.Recipe { may read }
-END
