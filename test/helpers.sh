@@ -1,4 +1,5 @@
-# What the scripts here share. It leaves each in a new program that has added the package.
+# What the scripts here share. It leaves each in a new program that has added the package, as a
+# user would. Run any one alone from the project's top, as in `sh test/lending.sh`.
 
 package=$PWD
 scratch=$(mktemp -d)

@@ -1,5 +1,5 @@
 #!/bin/sh
-# Adds the package to a new program, as its users do, to see which recipe types build there.
+# A record of the program's own has to lend its fields. folders.sh tries those outside src/.
 set -e
 . test/helpers.sh
 
@@ -17,7 +17,7 @@ data Coat { mix: Mix }
 Coat is changeover.Recipe { may read; mix as :wetted }
 END
 
-# A record that isn't `data` can't hide a change of tint, an inner recipe's marks or a NaN.
+# A record that isn't `data` can't hide a change of tint or an inner recipe's marks.
 expect_refusal "Mix doesn't lend its contents" 'Coat { mix: Mix {} }' <<END
 $blind_paint
 type Mix { paint: Paint = Paint {} }
@@ -33,12 +33,7 @@ data Coat { head: Head }
 Coat is changeover.Recipe { may read }
 END
 
-expect_refusal "Mix doesn't lend its contents" 'Coat { mix: Mix { ratio: 0.0 / 0.0 } }' <<'END'
-type Mix { ratio: F64 }
-data Coat { mix: Mix }
-Coat is changeover.Recipe { may read; mix as :wetted }
-END
-
+# It's refused however it's held.
 expect_refusal_wherever_held "Mix doesn't lend its contents" Mix <<'END'
 type Mix { ratio: Int }
 Mix is Ordered

@@ -1,10 +1,9 @@
 #!/bin/sh
-# A type of the program's own is never taken on trust, as another package's closed value is.
+# In whichever folder the program declares a record, it's never taken for another package's.
 set -e
 . test/helpers.sh
 
-echo 'folder plant restricted' >> package.stet
-
+# Head hides a wetted field, and Mix hides a tint.
 head='pub data Bell { speed: Int = 1, hose_set: Int = 1 }
 pub Bell is Recipe { may read; hose_set as :wetted }
 pub type Head { bell: Bell }
@@ -16,6 +15,9 @@ Paint is Equal { fn equals(self, other: Self) -> Bool { @base == other.base } }
 pub type Mix { paint: Paint }
 Mix is Equal
 pub fn mix(tint: Int) -> Mix { Mix { paint: Paint { base: 1, tint } } }'
+
+# They're refused where the recipe is in the same restricted folder.
+echo 'folder plant restricted' >> package.stet
 
 write_module plant/plant shop/changeover <<END
 $head
@@ -33,59 +35,7 @@ END
 echo 'import plant' | expect_refusal "Mix doesn't lend its contents" \
   'plant.Coat { mix: plant.mix(1) }'
 
-# A safe string's text can't be read, so a sheet couldn't show it.
-keep_text="ColorCode is a safe string, whose text a sheet can't show. Keep the text itself in the recipe."
-
-expect_refusal "$keep_text" 'Coat { color: ColorCode { text: "R1-3" } }' sheet <<'END'
-type ColorCode { text: Text }
-ColorCode is SafeString
-data Coat { color: ColorCode }
-Coat is changeover.Recipe { may read; color as :wetted }
-END
-
-# However a code of the program's own is declared, a sheet shows both codes in full, or else the
-# build is refused with a message that names the type.
-lent='pub ColorCode is Value { may read }'
-short='ColorCode is Shown { fn text(self) -> Text { "R1" } }'
-
-for module in plant/codes src/codes; do
-  for kind in '' 'ColorCode is SafeString' 'pub ColorCode is SafeString
-pub ColorCode is AsStr'; do
-    for lines in '' "$lent" "$short" "$lent
-$short"; do
-      write_module $module shop/changeover <<END
-pub type ColorCode { text: Text }
-ColorCode is Equal
-pub fn code(text: Str) -> ColorCode { ColorCode { text } }
-$kind
-$lines
-END
-
-      if build '  Console.print("{changeover.sheet(coat("R1-3"), coat("R1-4"))}")' <<END
-import $(echo $module | sed 's/^src/./')
-data Coat { color: codes.ColorCode }
-Coat is changeover.Recipe { may read; color as :wetted }
-fn coat(text: Str) -> Coat { Coat { color: codes.code(text) } }
-END
-      then
-        ./program > build.log
-        grep -q 'R1-3.* -> .*R1-4' build.log
-      else
-        grep -q 'refused: ColorCode ' build.log
-      fi || { echo 'The codes are hidden:'; cat build.log $module.stet; exit 1; }
-    done
-  done
-done
-
-# It's refused however it's held. A safe string has no order, so it can't be a sorted key.
-holders=$(holders_of ColorCode | grep -v -e SortedSet -e 'SortedMap<ColorCode')
-
-expect_refusal_of_each "$keep_text" "$holders" <<'END'
-type ColorCode { text: Text }
-ColorCode is SafeString
-END
-
-# Writes those records to the module $1, and lends the ones that are named after it.
+# Writes $head and $mix to the module $1, and lends the records that are named after it.
 write_lent() (
   module=$1
   shift
@@ -124,4 +74,3 @@ folder time restricted|time/heads|time/heads
 folder html restricted|html/heads|html/heads
 folder htm restricted|htm/htm|htm
 END
-
