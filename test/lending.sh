@@ -67,3 +67,19 @@ data Coat { mix: Mix<F64> }
 Coat is changeover.Recipe { may read; mix as :wetted }
 END
 
+
+# Another module's `data` record is refused until that module lends its private variant.
+filters='type Grade = fine | coarse
+pub data Filter { grade: Grade }
+pub fn filter(is_fine: Bool) -> Filter { Filter { grade: if is_fine { :fine } else { :coarse } } }'
+
+coat='import ./filters
+data Coat { filter: filters.Filter }
+Coat is changeover.Recipe { may read; filter as :wetted }
+fn coat(is_fine: Bool) -> Coat { Coat { filter: filters.filter(is_fine) } }'
+
+echo "$filters" | write_module src/filters
+echo "$coat" | expect_refusal 'write `pub Grade is' 'coat(true)'
+
+printf '%s\n' "$filters" 'pub Grade is Value' | write_module src/filters shop/changeover
+echo "$coat" | expect_steps 'flush,refill filter' 'coat(true)' 'coat(false)'
